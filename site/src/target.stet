@@ -1,0 +1,43 @@
+// The fewest nests that can be made from the fits that are known. There's no way to have the
+// number without the placements, since it's only ever read off a Packing.
+import ./matching { Bottleneck, bottleneck_of, most_fits }
+import ./packing { Dolls, Fit, Packing, has_no_rivals }
+
+part proofs/target
+
+pub type Target {
+  pub readonly known: List<Fit>,
+  pub readonly packing: Packing,
+  bottleneck: Bottleneck,
+}
+  // These two show that nothing does better, as nothing_beats_the_target proves.
+  claim every fit in @known { @bottleneck.catches(fit) }
+  claim @bottleneck.size() == @packing.fits.size
+
+// The known fits have to be real ones.
+pub fn Target.new(dolls: Dolls, known: [Fit]) -> Target {
+  claim result.known == known and identical(result.packing.dolls, dolls)
+
+  packing = Packing.of(dolls, most_fits(known))
+  bottleneck = bottleneck_of(known, packing.fits)
+  if bottleneck.size() != packing.fits.size or not known.all(fit => bottleneck.catches(fit)) {
+    panic("the target couldn't be shown to be the fewest nests")
+  }
+
+  Target { known, packing, bottleneck }
+}
+
+pub fn Target.nest_count(self) -> Int { @packing.nest_count() }
+
+pub fn Target.knows(self, inner: Int, outer: Int) -> Bool {
+  @known.any(fit => fit.inner == inner and fit.outer == outer)
+}
+
+// However the known pairs are put together, and in whatever poses, they make no fewer nests.
+pub proof fn nothing_beats_the_target(target: Target, other: Packing) {
+  require identical(other.dolls, target.packing.dolls)
+  require every fit in other.fits { target.knows(fit.inner, fit.outer) }
+  claim other.nest_count() >= target.nest_count()
+
+  fits_use_up_bottleneck(other.fits, target.bottleneck.dolls, target.bottleneck.hollows)
+}
