@@ -37,6 +37,14 @@ pub fn Pose.new(position: Vec, degrees: Int) -> Pose {
 
 pub fn Pose.position(self) -> Vec { Vec { x: F64(@x), y: F64(@y) } }
 
+pub fn Pose.moved(self, right: Int, down: Int) -> Pose {
+  Pose { ..self, x: @x + right, y: @y + down }
+}
+
+pub fn Pose.turned(self, degrees: Int) -> Pose {
+  Pose { ..self, angle: (@angle + degrees).floor_mod(360) }
+}
+
 // The build works out the sines, so a pose that fits in one browser fits in them all.
 const sine_scale = 65_536
 
