@@ -4,7 +4,7 @@ import math { tau }
 import ./vector { Vec }
 
 pub const wall_thickness = 60.0
-const corner_count = 96
+pub const corner_count = 96
 
 // `head` is the girth at the top, as a share of that at the bottom, and `pinch` is how much is
 // taken in at the `waist`. The waist and the face are levels, from -1 at the top to 1 at the
@@ -12,7 +12,7 @@ const corner_count = 96
 pub table Kind | head: F64 | pinch: F64 | waist: F64 | face: F64 {
   pear         | 0.55      | 0.22       | -0.22      | -0.5
   bean         | 0.95      | 0.12       | 0.0        | -0.52
-  teardrop     | 0.08      | 0.05       | -0.5       | -0.14
+  teardrop     | 0.08      | 0.05       | -0.5       | -0.1
   peanut       | 0.85      | 0.42       | -0.08      | -0.54
   dumpling     | 0.72      | 0.0        | 0.0        | -0.36
 }
