@@ -1,6 +1,6 @@
 // A doll, and the rule for when one goes inside another.
 import json { Json }
-import ./geometry { Point, clears }
+import ./geometry { Point, clears, edge_of }
 import ./mold { Mold }
 import ./vector { Bounds, Vec }
 
@@ -15,6 +15,16 @@ pub fn Doll.new(mold: Mold) -> Doll {
 }
 
 pub fn Doll.bounds(self) -> Bounds { Bounds.around(@outline) }
+
+pub fn Doll.area(self) -> Int {
+  var doubled = 0
+  for corner in 0..@outline.size {
+    edge = edge_of(@outline, corner)
+    doubled += edge.from.x * edge.to.y - edge.to.x * edge.from.y
+  }
+
+  doubled / 2
+}
 
 // The radius of the circle that she sweeps as she's turned.
 pub fn Doll.reach(self) -> F64 {

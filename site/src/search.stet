@@ -57,7 +57,7 @@ fn neighbors(pose: Pose, step: Int, may_turn: Bool) -> List<Pose> {
 pub fn slide(doll: Doll, room: DepthMap, pose: Pose) -> Pose { wriggle(doll, room, pose, false) }
 
 // `room` is the outer doll's. Upright poses are tried first, since they look best.
-fn way_in(inner: Doll, outer: Doll, room: DepthMap) -> Pose? {
+pub fn way_in(inner: Doll, outer: Doll, room: DepthMap) -> Pose? {
   for attempt in 0..18 {
     degrees = (attempt + 1) / 2 * if attempt % 2 == 0 { -20 } else { 20 }
     pose = wriggle(inner, room, Pose(Vec {}, degrees), true)
