@@ -1,0 +1,18 @@
+import ./doll { Pose }
+import ./samples { dumplings, upright }
+
+test "a fit that the search missed lowers the target for good" {
+  var game = Game(dumplings(3), [upright(1, 0)])
+  expect game.target.nest_count() == 2 and game.spare_nests() == 1
+  expect game.put(upright(2, 1))
+  expect game.target.packing.nests() == [[0, 1, 2]] and game.spare_nests() == 1
+  game.repack([])
+  expect game.target.nest_count() == 1 and game.spare_nests() == 2
+}
+
+test "a fit that isn't real is never counted" {
+  sideways = Fit { inner: 1, outer: 0, pose: Pose { angle: 90 } }
+  var game = Game(dumplings(2), [sideways, upright(7, 0), upright(0, 1)])
+  expect not game.put(sideways)
+  expect game.target.known.is_empty() and game.target.nest_count() == 2
+}
