@@ -1,6 +1,7 @@
 // A numbered batch of dolls, with their names and colors.
+import ./catalog { Order, catalog }
 import ./doll { Doll }
-import ./mold { Mold }
+import ./foundry { cast_molds }
 import ./packing { Dolls }
 
 const names: List<Text> = [
@@ -11,17 +12,23 @@ const names: List<Text> = [
 
 const paint_count = 12
 
-pub data Batch { number: Int, title: Text, motto: Text, dolls: Dolls }
+pub const last_batch = 9999
+pub type BatchNumber = Int where 1 <= it <= last_batch, "Choose a batch from 1 to 9999."
 
-pub fn Batch.new(number: Int) -> Batch {
-  molds = [
-    Mold { kind: :pear, height: 2900, width: 1900, bend: 14, lean: 10 },
-    Mold { kind: :dumpling, height: 1900, width: 1750, lean: -14 },
-    Mold { kind: :peanut, height: 2400, width: 1200, bend: -30 },
-    Mold { kind: :bean, height: 2250, width: 800, bend: -55 },
-    Mold { kind: :teardrop, height: 1650, width: 1100, lean: 35 },
-  ]
-  Batch { number, title: "First day", motto: "Hello", dolls: Frozen.of(molds.map(Doll.new)) }
+pub data Batch { number: BatchNumber, title: Text, motto: Text, dolls: Dolls }
+
+pub fn Batch.new(number: BatchNumber) -> Batch {
+  order = if number <= catalog.size { catalog[number - 1] } else { fresh_order(number) }
+  dolls = order.molds.map(Doll.new).sorted_by(doll => -doll.area())
+  Batch { number, title: order.title, motto: order.motto, dolls: Frozen.of(dolls) }
+}
+
+fn fresh_order(number: BatchNumber) -> Order {
+  Order {
+    title: "Fresh from the molds",
+    motto: "The paint is hardly dry, and nobody has sorted them.",
+    molds: cast_molds(number, 4 - number % 2, 3),
+  }
 }
 
 pub fn Batch.size(self) -> Int { @dolls.value.size }
