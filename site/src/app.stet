@@ -1,20 +1,23 @@
-import ./batch { Batch }
-import ./figures { Nest }
-import ./packing { Packing }
-import ./shelves { Shelves, board_thickness }
-
-var current = Batch(1)
-live layout = Shelves(@current.dolls.value, 1.6)
+import ./slip { Slip }
+import ./stage { Stage }
+import ./workshop
 
 view Page() {
-  <svg viewBox="0 0 {@layout.size.x} {@layout.size.y}" role="img" aria-label="Shelves of dolls">
-    for i, board in @layout.boards key i {
-      <rect y={board} width={@layout.size.x} height={board_thickness} fill="tan"/>
-    }
-    for doll, spot in @layout.spots key doll {
-      <g transform="translate({spot.x} {spot.y})">
-        <Nest batch={@current} packing={Packing(@current.dolls)} doll={doll}/>
-      </g>
-    }
-  </svg>
+  <div class="page light">
+    <main>
+      <header>
+        <h1>"Dolls Inside " <em>"Odd"</em> " Dolls"</h1>
+        <Score/>
+      </header>
+      <div class="room"><Stage/></div>
+    </main>
+    <Slip/>
+  </div>
+}
+
+view Score() {
+  <dl class="score" class.matched={workshop.is_at_target}>
+    <div><dt>"Your nests"</dt><dd id="yours">"{workshop.packing.nest_count()}"</dd></div>
+    <div><dt>"Fewest found"</dt><dd id="fewest">"{workshop.target.nest_count()}"</dd></div>
+  </dl>
 }

@@ -1,0 +1,21 @@
+aside {
+  display: flex;
+  flex-direction: column;
+  gap: 14px;
+  min-height: 0;
+  padding: 22px;
+  overflow-y: auto;
+  background: var(--paper);
+  color: var(--ink);
+}
+
+h2, p { margin: 0 }
+h2 { margin: 2px 0 4px; font-size: 1.7rem; line-height: 1.15 }
+.eyebrow { color: var(--primary-text); font-size: 0.75rem; font-weight: 700; letter-spacing: 0.1em; text-transform: uppercase }
+.motto { font: italic 1.05rem/1.3 var(--font-heading) }
+
+.nests { flex: 1; min-height: 7rem; margin: 0; padding: 0; overflow-y: auto; border-top: 3px double var(--rule); outline: none; counter-reset: nest }
+li { display: flex; align-items: baseline; margin: 0; padding: 5px 0; border-bottom: 1px dashed var(--rule) }
+li::before { flex: none; width: 1.6rem; color: #7a6547; font-size: 0.8rem; content: counter(nest); counter-increment: nest }
+li > div { display: flex; flex-wrap: wrap; align-items: baseline; gap: 4px 6px }
+small { color: #7a6547 }

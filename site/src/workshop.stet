@@ -1,0 +1,11 @@
+// The batch that's being packed, and every change that's made to it.
+import ./batch { Batch }
+import ./game { Game }
+import ./search { find_fits }
+
+pub var batch = Batch(1)
+var play = Game(@batch.dolls, find_fits(@batch.dolls.value))
+
+pub live packing = @play.packing
+pub live target = @play.target
+pub live is_at_target = @play.spare_nests() == 0
