@@ -24,6 +24,8 @@ dd { margin: 0; font: 700 2rem/1 var(--font-heading); font-variant-numeric: lini
 .matched #yours, .matched #fewest { color: var(--clear) }
 
 .room { position: relative; flex: 1; overflow: hidden }
+.shelves { position: absolute; inset: 0; transition: opacity 0.25s }
+.shelves[inert] { opacity: 0.16 }
 
 @media (width <= 860px) {
   .page { display: block; height: auto }

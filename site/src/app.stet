@@ -1,15 +1,23 @@
+import ./bench { Bench }
+import ./hand
+import ./keys
+import ./prompt { Prompt }
 import ./slip { Slip }
 import ./stage { Stage }
 import ./workshop
 
 view Page() {
-  <div class="page light">
+  <div class="page light" on.keydown={keys.press(event)}>
     <main>
       <header>
         <h1>"Dolls Inside " <em>"Odd"</em> " Dolls"</h1>
         <Score/>
       </header>
-      <div class="room"><Stage/></div>
+      <div class="room">
+        <div class="shelves" inert={hand.on_bench is not none}><Stage/></div>
+        if hand.on_bench is some(fitting) { <Bench fitting={fitting}/> }
+      </div>
+      <Prompt/>
     </main>
     <Slip/>
   </div>

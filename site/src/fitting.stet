@@ -38,6 +38,15 @@ pub fn Fitting.turn_to(edit self, degrees: Int) {
   if not @is_clear() { @fit.pose = slide(@inner(), @room.value, @fit.pose) }
 }
 
+// She stops short if she comes to a fit, so that a large step can't jump over a narrow one.
+pub fn Fitting.turn_by(edit self, degrees: Int) {
+  was_clear = @is_clear()
+  for _ in 0..degrees.abs() {
+    @turn_to(@fit.pose.angle + degrees.clamp(-1, 1))
+    if @is_clear() and not was_clear { return }
+  }
+}
+
 // She goes exactly there, even into the wall, unless that would take her out of sight.
 pub fn Fitting.move_to(edit self, position: Vec) {
   @fit.pose = Pose(position / max(position.length() / @reach(), 1.0), @fit.pose.angle)

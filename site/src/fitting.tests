@@ -1,4 +1,3 @@
-import ./doll { Angle }
 import ./mold { Mold }
 
 // The bean only goes in on her side.
@@ -55,4 +54,13 @@ test "she can't be pulled out of sight" {
   var fitting = bean_in_dumpling()
   fitting.move_to(Vec { x: 9e9 })
   expect fitting.fit.pose.position().x.is_near(fitting.reach(), 1.0)
+}
+
+test "a long turn stops at the first fit on its way, and the next turn goes on" {
+  var fitting = bean_in_dumpling()
+  fitting.turn_by(-180)
+  angle = fitting.fit.pose.angle
+  expect fitting.is_clear() and 270 < angle < 320
+  fitting.turn_by(-90)
+  expect fitting.fit.pose.angle == angle - 90
 }

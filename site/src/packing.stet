@@ -71,6 +71,12 @@ pub fn Packing.take_out(edit self, doll: Int) {
 
 pub fn Packing.fit_inside(self, doll: Int) -> Fit? { @fits.first_where(fit => fit.outer == doll) }
 
+// The doll in this one's nest who's still empty.
+pub fn Packing.innermost(self, doll: Int) -> Int {
+  fit = @fit_inside(doll) else return doll
+  @innermost(fit.inner)
+}
+
 pub fn Packing.nest_count(self) -> Int { @dolls.value.size - @fits.size }
 
 fn is_held(fits: [Fit], doll: Int) -> Bool { fits.any(fit => fit.inner == doll) }

@@ -11,3 +11,11 @@ svg { position: absolute; inset: 0; width: 100%; height: 100%; user-select: none
   text-anchor: middle;
   dominant-baseline: central;
 }
+
+.nest { outline: none; cursor: grab; transform-box: fill-box; transform-origin: 50% 85%; transition: translate 0.15s, rotate 0.3s }
+.nest:focus-visible { filter: drop-shadow(0 0 30px #fff) drop-shadow(0 0 20px #fff) }
+.nest[aria-pressed="true"] { translate: 0 -130px; filter: drop-shadow(0 0 70px var(--gold)) }
+
+@media (hover: hover) and (prefers-reduced-motion: no-preference) {
+  .nest:hover { rotate: 2deg }
+}

@@ -1,5 +1,6 @@
 // The shelves, with a nest standing wherever its outermost doll belongs.
-import ./figures { Nest }
+import ./figures { Mood, Nest }
+import ./hand
 import ./shelves { Shelves, board_thickness }
 import ./vector { Vec }
 import ./workshop
@@ -56,6 +57,14 @@ view Board(top: F64) {
 view StandingNest(nest: [Int]) {
   live shell = nest[0]
   live bounds = workshop.batch.doll(@shell).bounds()
+  live mood: Mood = if workshop.is_at_target {
+    :happy
+  } else if hand.chosen == @shell {
+    :curious
+  } else {
+    :calm
+  }
+
   live foot = Vec { x: @bounds.center().x, y: @bounds.high.y }
 
   <g transform="translate({@layout.spots[@shell].x} {@layout.spots[@shell].y})">
@@ -64,8 +73,18 @@ view StandingNest(nest: [Int]) {
       {workshop.batch.name(@shell)}
       if nest.size > 1 { " +{nest.size - 1}" }
     </text>
-    <g class="nest">
-      <Nest batch={workshop.batch} packing={workshop.packing} doll={@shell}/>
+    <g
+      id="nest-{@shell}"
+      class="nest"
+      role="button"
+      tabindex="0"
+      aria-label={nest.map(doll => workshop.batch.name(doll)).join(" holding ")}
+      aria-pressed={hand.chosen == @shell}
+      on.click={hand.choose(@shell)}
+      on.keydown.enter.prevent={hand.choose(@shell)}
+      on.keydown.space.prevent={hand.choose(@shell)}
+    >
+      <Nest batch={workshop.batch} packing={workshop.packing} doll={@shell} mood={@mood}/>
     </g>
   </g>
 }

@@ -1,0 +1,54 @@
+// What the player is in the middle of. None of it changes the nests until a doll is closed.
+import ./doll { Pose }
+import ./fitting { Fitting }
+import ./packing { Fit }
+import ./vector { Vec }
+import ./workshop
+
+type Hand = empty | chosen(doll: Int) | fitting(Fitting)
+
+var hand = Hand.empty
+
+// What the page has to say about the last thing that was done.
+pub var remark: Text? = none
+
+pub live is_empty = @hand is :empty
+pub live chosen: Int? = if @hand is :chosen(doll) { doll } else { none }
+pub live on_bench: Fitting? = if @hand is :fitting(it) { it } else { none }
+
+pub fn let_go() {
+  @hand = :empty
+  @remark = none
+}
+
+// The first nest that's chosen is picked up, and is tried in the second.
+pub fn choose(shell: Int) {
+  earlier = @chosen
+  let_go()
+  match earlier {
+    none => @hand = :chosen(shell)
+    some(inner) if inner == shell => {}
+    some(inner) => try_out(Fit { inner, outer: workshop.packing.innermost(shell), pose: Pose {} })
+  }
+}
+
+fn try_out(fit: Fit) {
+  if fit.outer < fit.inner {
+    @hand = :fitting(Fitting(workshop.batch.dolls, fit))
+  } else {
+    @remark = "{workshop.batch.name(fit.inner)} is larger than {workshop.batch.name(fit.outer)}, so she can't go inside."
+  }
+}
+
+pub fn turn_by(degrees: Int) {
+  if edit @hand is :fitting(it) { it.turn_by(degrees) }
+}
+
+pub fn move_by(offset: Vec) {
+  if edit @hand is :fitting(it) { it.move_to(it.fit.pose.position() + offset) }
+}
+
+pub fn close_up() {
+  fit = @on_bench?.fit else return
+  if workshop.put(fit) { let_go() }
+}

@@ -1,0 +1,65 @@
+import test_tabs { css, open_tab }
+import ./player { advice, angle, pack, pick, score, try_in, turn_until_clear }
+
+with test_tabs
+
+test "a doll can't be closed in until she's turned clear of the wall" {
+  tab = open_tab("/")
+  try_in(tab, "Bruna", "Agata")
+  expect tab.is_disabled("Close her up") and tab.count(css(".scrape")) == 1
+  tab.press("enter")
+  expect score(tab) == ["3", "1"]
+
+  expect turn_until_clear(tab) and tab.count(css(".scrape")) == 0
+  expect advice(tab) == "Bruna clears Agata's wall all the way round!"
+  pose = tab.attribute(css(".guest"), "transform")
+  tab.click("Close her up")
+  expect score(tab) == ["2", "1"]
+  expect tab.attribute(css("#nest-0 .held"), "transform") == pose
+}
+
+test "a nest can be built from the inside out, or from the outside in" {
+  tab = open_tab("/")
+  if each(true, false) {
+    pack(tab, "Cleo", "Bruna")
+    pack(tab, "Bruna", "Agata")
+  } else {
+    pack(tab, "Bruna", "Agata")
+    pack(tab, "Cleo", "Agata")
+  }
+
+  expect tab.attribute(css("#shelves .nest"), "aria-label") == "Agata holding Bruna holding Cleo"
+  expect score(tab) == ["1", "1"] and advice(tab).ends_with("Send them off!")
+}
+
+test "a larger doll is refused, and choosing a doll twice puts her down" {
+  tab = open_tab("/")
+  try_in(tab, "Agata", "Cleo")
+  expect advice(tab) == "Agata is larger than Cleo, so she can't go inside."
+  pick(tab, "Cleo")
+  expect tab.count(css(".nest[aria-pressed=true]")) == 1
+  pick(tab, "Cleo")
+  expect tab.count(css(".nest[aria-pressed=true]")) == 0 and score(tab) == ["3", "1"]
+}
+
+test "the keyboard turns her, slides her and puts her back" {
+  tab = open_tab("/")
+  tab.press_in(css("#nest-2"), "enter")
+  tab.press_in(css("#nest-0"), "space")
+  for key in ["left", "left", "up", "d", "s", "s"] { tab.press(key) }
+  expect angle(tab) == "351"
+  expect tab.attribute(css(".guest"), "transform") == "translate(20 40) rotate(351)"
+  tab.press("escape")
+  expect tab.count(css("#bench")) == 0 and score(tab) == ["3", "1"]
+}
+
+test "sliding her into the wall spoils a fit" {
+  tab = open_tab("/")
+  try_in(tab, "Cleo", "Agata")
+  expect not tab.is_disabled("Close her up")
+  for _ in 0..10 { tab.press("s") }
+  expect tab.is_disabled("Close her up")
+  for _ in 0..10 { tab.press("w") }
+  tab.press("enter")
+  expect score(tab) == ["2", "1"]
+}

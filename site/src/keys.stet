@@ -1,0 +1,32 @@
+// The keyboard's shortcuts.
+import widgets/shortcuts { Command, Listener }
+import ./hand
+import ./vector { Vec }
+
+const nudge = 20.0
+
+pub type Shortcut = turn(degrees: Int) | move(Vec) | put_back
+
+const with_a_doll: List<Command<Shortcut>> = [
+  Command { id: :turn(-5), label: "Turn her left", keys: "left" },
+  Command { id: :turn(5), label: "Turn her right", keys: "right" },
+  Command { id: :turn(-1), label: "One degree left", keys: "down" },
+  Command { id: :turn(1), label: "One degree right", keys: "up" },
+  Command { id: :move(Vec { y: -nudge }), label: "Slide her up", keys: "w" },
+  Command { id: :move(Vec { x: -nudge }), label: "Slide her left", keys: "a" },
+  Command { id: :move(Vec { y: nudge }), label: "Slide her down", keys: "s" },
+  Command { id: :move(Vec { x: nudge }), label: "Slide her right", keys: "d" },
+  Command { id: :put_back, label: "Put her back", keys: "escape" },
+]
+
+var listener = Listener()
+
+pub fn press(event: KeyEvent) {
+  if hand.is_empty { return }
+  shortcut = @listener.press(event, with_a_doll) else return
+  match shortcut {
+    :turn(degrees) => hand.turn_by(degrees)
+    :move(offset) => hand.move_by(offset)
+    :put_back => hand.let_go()
+  }
+}

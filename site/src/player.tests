@@ -1,0 +1,32 @@
+// Things that a player does and reads, for the page's tests.
+import test_tabs { BrowserTab, css }
+
+pub fn pick(tab: BrowserTab, name: Str) { tab.click(css("#shelves [aria-label^={name}]")) }
+
+pub fn try_in(tab: BrowserTab, inner: Str, outer: Str) {
+  pick(tab, inner)
+  pick(tab, outer)
+}
+
+// Returns false if she went all the way round without fitting.
+pub fn turn_until_clear(tab: BrowserTab) -> Bool {
+  for _ in 0..=24 {
+    if not tab.is_disabled("Close her up") { return true }
+    tab.click("Turn right")
+  }
+
+  false
+}
+
+pub fn pack(tab: BrowserTab, inner: Str, outer: Str) {
+  try_in(tab, inner, outer)
+  expect turn_until_clear(tab)
+  tab.click("Close her up")
+}
+
+// The player's nests, and then the fewest found.
+pub fn score(tab: BrowserTab) -> List<Text> { tab.texts(css(".score dd")) }
+
+pub fn advice(tab: BrowserTab) -> Text { tab.texts(css("#advice")).join("") }
+
+pub fn angle(tab: BrowserTab) -> Text? { tab.attribute(css("#bench"), "aria-valuenow") }

@@ -1,0 +1,39 @@
+// The line under the shelves, which says what to do next, and the bench's buttons.
+import icons { Icon }
+import ./hand
+import ./workshop
+
+fn name(doll: Int) -> Text { workshop.batch.name(doll) }
+
+fn advice() -> Text {
+  if hand.remark is some(remark) { return remark }
+  if hand.on_bench is some(fitting) {
+    (inner, outer) = (name(fitting.fit.inner), name(fitting.fit.outer))
+    if fitting.is_clear() { return "{inner} clears {outer}'s wall all the way round!" }
+    return "{inner} is stuck where she's edged in red. Turn the ring."
+  }
+
+  if hand.chosen is some(doll) { return "Now choose a larger doll for {name(doll)} to go in." }
+  if workshop.is_at_target { return "That matches the fewest nests found. Send them off!" }
+  "Drag a doll onto a larger one, or tap one and then the other."
+}
+
+pub view Prompt() {
+  <footer>
+    <p id="advice" role="status">{advice()}</p>
+    if hand.on_bench is some(fitting) {
+      <div>
+        <button on.click={hand.let_go()}>"Put back"</button>
+        <button class="icon" aria-label="Turn left" on.click={hand.turn_by(-15)}>
+          <Icon name={icons.rotate_ccw}/>
+        </button>
+        <button class="icon" aria-label="Turn right" on.click={hand.turn_by(15)}>
+          <Icon name={icons.rotate_cw}/>
+        </button>
+        <button class="close-up" disabled={not fitting.is_clear()} on.click={hand.close_up()}>
+          "Close her up"
+        </button>
+      </div>
+    }
+  </footer>
+}
