@@ -3,13 +3,53 @@ import ./artwork { open_path }
 import ./figures { Mood, Nest, OpenDoll, transform_of }
 import ./fitting { Fitting }
 import ./hand
+import ./pointer
 import ./vector { Vec }
 import ./workshop
 
 // The dolls are scaled to turn in a circle of this radius, just inside the dial.
 const doll_radius = 100.0
+const frame = 260.0
+
+// Each keeps what lay between the pointer and the doll when it went down, so that she doesn't jump.
+type Grip = dial(degrees: F64) | doll(offset: Vec)
 
 pub view Bench(fitting: Fitting) {
+  var held: (Int, Grip)? = none
+  live scale = doll_radius / fitting.reach()
+
+  fn spot_of(event: PointerEvent) -> Vec {
+    pointer.from_middle(event, Vec { x: frame, y: frame }) / @scale
+  }
+
+  fn grab(event: PointerEvent) {
+    if event.button != 0 or @held is not none { return }
+    (spot, pose) = (spot_of(event), fitting.fit.pose)
+    grip: Grip = if fitting.covers(spot) {
+      :doll(pose.position() - spot)
+    } else {
+      :dial(F64(pose.angle) - spot.bearing())
+    }
+
+    @held = (event.id, grip)
+  }
+
+  fn pull(event: PointerEvent) {
+    (id, grip) = @held else return
+    if id != event.id { return }
+    match grip {
+      :dial(degrees) => hand.turn_to((spot_of(event).bearing() + degrees).round().to_int_clamped())
+      :doll(offset) => hand.move_to(spot_of(event) + offset)
+    }
+  }
+
+  fn release(event: PointerEvent) {
+    (id, _) = @held else return
+    if id != event.id { return }
+    @held = none
+    hand.settle()
+  }
+
   <div
     id="bench"
     class.clear={fitting.is_clear()}
@@ -22,9 +62,17 @@ pub view Bench(fitting: Fitting) {
     aria-valuenow={fitting.fit.pose.angle}
     on.keydown.enter.prevent={hand.close_up()}
   >
-    <svg viewBox="-130 -130 260 260" aria-hidden="true">
+    <svg
+      viewBox="{-frame / 2.0} {-frame / 2.0} {frame} {frame}"
+      aria-hidden="true"
+      on.pointerdown={grab(event)}
+      on.pointermove={pull(event)}
+      on.pointerup={release(event)}
+      on.pointercancel={release(event)}
+      on.wheel.prevent={hand.turn_by(pointer.wheel_degrees(event))}
+    >
       <Dial angle={fitting.fit.pose.angle}/>
-      <g transform="scale({doll_radius / fitting.reach()})">
+      <g transform="scale({@scale})">
         <OpenDoll batch={workshop.batch} doll={fitting.fit.outer}/>
         <Guest fitting={fitting}/>
       </g>

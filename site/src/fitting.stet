@@ -2,7 +2,7 @@
 // the player has to find the angle but needn't find the exact spot.
 import ./depth_map { DepthMap }
 import ./doll { Doll, Pose }
-import ./geometry { Edge, edge_of }
+import ./geometry { Edge, edge_of, is_inside }
 import ./packing { Dolls, Fit }
 import ./search { slide }
 import ./vector { Vec }
@@ -25,6 +25,10 @@ pub fn Fitting.is_clear(self) -> Bool { @fit.is_real(@dolls.value) }
 
 // The radius of a circle that either doll can turn in.
 pub fn Fitting.reach(self) -> F64 { max(@inner().reach(), @outer().reach()) }
+
+pub fn Fitting.covers(self, spot: Vec) -> Bool {
+  is_inside(spot.rounded(), @inner().outline_at(@fit.pose))
+}
 
 // The parts of her outline that touch the wall or are beyond it.
 pub fn Fitting.scrapes(self) -> List<Edge> {
@@ -49,7 +53,7 @@ pub fn Fitting.turn_by(edit self, degrees: Int) {
 
 // She goes exactly there, even into the wall, unless that would take her out of sight.
 pub fn Fitting.move_to(edit self, position: Vec) {
-  @fit.pose = Pose(position / max(position.length() / @reach(), 1.0), @fit.pose.angle)
+  @fit.pose = Pose(position.at_most(@reach()), @fit.pose.angle)
 }
 
 // Lets her drop into a fit that's within a few degrees, if there is one.

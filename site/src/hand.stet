@@ -48,6 +48,18 @@ pub fn move_by(offset: Vec) {
   if edit @hand is :fitting(it) { it.move_to(it.fit.pose.position() + offset) }
 }
 
+pub fn turn_to(degrees: Int) {
+  if edit @hand is :fitting(it) { it.turn_to(degrees) }
+}
+
+pub fn move_to(position: Vec) {
+  if edit @hand is :fitting(it) { it.move_to(position) }
+}
+
+pub fn settle() {
+  if edit @hand is :fitting(it) { it.settle() }
+}
+
 pub fn close_up() {
   fit = @on_bench?.fit else return
   if workshop.put(fit) { let_go() }

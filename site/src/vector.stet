@@ -16,6 +16,11 @@ pub fn Vec.bearing(self) -> F64 { @x.atan2(-@y).to_degrees() }
 
 pub fn Vec.length(self) -> F64 { (@x * @x + @y * @y).sqrt() }
 
+pub fn Vec.turned(self, degrees: F64) -> Vec { Vec.toward(@bearing() + degrees) * @length() }
+
+// The same direction, cut short if it's longer than this.
+pub fn Vec.at_most(self, length: F64) -> Vec { self / max(@length() / length, 1.0) }
+
 pub fn Vec.rounded(self) -> Point {
   Point { x: @x.round().to_int_clamped(), y: @y.round().to_int_clamped() }
 }
