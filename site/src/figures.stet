@@ -15,12 +15,29 @@ pub table Mood | mouth: Str                                     | brows: Str {
 pub fn transform_of(pose: Pose) -> Text { "translate({pose.x} {pose.y}) rotate({pose.angle})" }
 
 // A doll and all that's inside her. Only the innermost is whole, so a face means an empty hollow.
-pub view Nest(batch: Batch, packing: Packing, doll: Int, mood: Mood = :calm, gaze: Vec = Vec {}) {
+// If she's the one who's `opened`, she's cut open too.
+pub view Nest(
+  batch: Batch,
+  packing: Packing,
+  doll: Int,
+  mood: Mood = :calm,
+  gaze: Vec = Vec {},
+  opened: Int? = none,
+) {
   if packing.fit_inside(doll) is some(fit) {
     <OpenDoll batch={batch} doll={doll}/>
     <g class="held" transform={transform_of(fit.pose)}>
-      <Nest batch={batch} packing={packing} doll={fit.inner} mood={mood}/>
+      <Nest
+        batch={batch}
+        packing={packing}
+        doll={fit.inner}
+        mood={mood}
+        gaze={gaze.turned(-F64(fit.pose.angle))}
+        opened={opened}
+      />
     </g>
+  } else if opened == doll {
+    <OpenDoll batch={batch} doll={doll}/>
   } else {
     <PaintedDoll batch={batch} doll={doll} mood={mood} gaze={gaze}/>
   }

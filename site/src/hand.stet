@@ -1,11 +1,12 @@
 // What the player is in the middle of. None of it changes the nests until a doll is closed.
+import ./carry { Carry }
 import ./doll { Pose }
 import ./fitting { Fitting }
 import ./packing { Fit }
 import ./vector { Vec }
 import ./workshop
 
-type Hand = empty | chosen(doll: Int) | fitting(Fitting)
+type Hand = empty | chosen(doll: Int) | carrying(Carry) | fitting(Fitting)
 
 var hand = Hand.empty
 
@@ -14,6 +15,7 @@ pub var remark: Text? = none
 
 pub live is_empty = @hand is :empty
 pub live chosen: Int? = if @hand is :chosen(doll) { doll } else { none }
+pub live carried: Carry? = if @hand is :carrying(it) { it } else { none }
 pub live on_bench: Fitting? = if @hand is :fitting(it) { it } else { none }
 
 pub fn let_go() {
@@ -32,6 +34,21 @@ pub fn choose(shell: Int) {
   }
 }
 
+pub fn carry_to(doll: Int, position: Vec, pointer: Vec) {
+  angle = @carried?.pose.angle else 0
+  @remark = none
+  @hand = :carrying(Carry { doll, pose: Pose(position, angle), pointer })
+}
+
+// A doll who fits just as she's dropped goes straight in.
+pub fn drop(landing: Fit?) {
+  let_go()
+  if landing is some(fit) {
+    try_out(fit)
+    close_up()
+  }
+}
+
 fn try_out(fit: Fit) {
   if fit.outer < fit.inner {
     @hand = :fitting(Fitting(workshop.batch.dolls, fit))
@@ -42,6 +59,7 @@ fn try_out(fit: Fit) {
 
 pub fn turn_by(degrees: Int) {
   if edit @hand is :fitting(it) { it.turn_by(degrees) }
+  if edit @hand is :carrying(it) { it.pose = it.pose.turned(degrees) }
 }
 
 pub fn move_by(offset: Vec) {

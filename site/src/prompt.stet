@@ -13,6 +13,7 @@ fn advice() -> Text {
     return "{inner} is stuck where she's edged in red. Turn the ring."
   }
 
+  if hand.carried is some(carry) { return "Drop {name(carry.doll)} on a larger doll." }
   if hand.chosen is some(doll) { return "Now choose a larger doll for {name(doll)} to go in." }
   if workshop.is_at_target { return "That matches the fewest nests found. Send them off!" }
   "Drag a doll onto a larger one, or tap one and then the other."

@@ -7,7 +7,8 @@ const elbow_room = 320.0
 const headroom = 260.0
 pub const board_thickness = 400.0
 
-// `boards` has the top of each shelf, and `spots` has where each doll's middle goes.
+// `boards` has the top of each shelf, and `spots` has where each doll's middle goes. They're whole
+// numbers, as poses are.
 pub data Shelves { size: Vec, boards: List<F64>, spots: List<Vec> }
 
 // `aspect` is the width of the space that there is, divided by its height.
@@ -20,7 +21,7 @@ pub fn Shelves.new(dolls: [Doll], aspect: F64) -> Shelves {
   var shelves = Shelves { size, boards: [], spots: List.filled(dolls.size, Vec {}) }, bottom = 0.0
   for row in rows {
     bottom += spare + row_height(dolls, row)
-    shelves.add_row(dolls, row, bottom - board_thickness)
+    shelves.add_row(dolls, row, bottom.round() - board_thickness)
   }
 
   shelves
@@ -32,7 +33,7 @@ fn Shelves.add_row(edit self, dolls: [Doll], row: [Int], board: F64) {
   for doll in row {
     bounds = dolls[doll].bounds()
     left += spare + elbow_room
-    @spots[doll] = Vec { x: left - bounds.low.x, y: board - bounds.high.y }
+    @spots[doll] = Vec { x: left.round() - bounds.low.x, y: board - bounds.high.y }
     left += bounds.size().x
   }
 

@@ -1,4 +1,4 @@
-svg { position: absolute; inset: 0; width: 100%; height: 100%; user-select: none }
+svg { position: absolute; inset: 0; width: 100%; height: 100%; touch-action: none; user-select: none }
 
 .board { fill: #bd8248 }
 .board-top { fill: #e0ae72 }
@@ -12,9 +12,12 @@ svg { position: absolute; inset: 0; width: 100%; height: 100%; user-select: none
   dominant-baseline: central;
 }
 
-.nest { outline: none; cursor: grab; transform-box: fill-box; transform-origin: 50% 85%; transition: translate 0.15s, rotate 0.3s }
+.nest { outline: none; cursor: grab; transform-box: fill-box; transform-origin: 50% 85%; transition: rotate 0.3s }
 .nest:focus-visible { filter: drop-shadow(0 0 30px #fff) drop-shadow(0 0 20px #fff) }
-.nest[aria-pressed="true"] { translate: 0 -130px; filter: drop-shadow(0 0 70px var(--gold)) }
+.nest[aria-pressed="true"] { filter: drop-shadow(0 0 25px var(--gold)) drop-shadow(0 0 90px var(--gold)) }
+.nest.away { opacity: 0.15 }
+.carried { filter: drop-shadow(0 60px 50px #0007) }
+.carrying, .carrying .nest { cursor: grabbing }
 
 @media (hover: hover) and (prefers-reduced-motion: no-preference) {
   .nest:hover { rotate: 2deg }

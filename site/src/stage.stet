@@ -1,53 +1,97 @@
 // The shelves, with a nest standing wherever its outermost doll belongs.
-import ./figures { Mood, Nest }
+import ./carry { nest_at }
+import ./figures { Mood, Nest, transform_of }
 import ./hand
+import ./packing { Fit }
+import ./pointer
 import ./shelves { Shelves, board_thickness }
 import ./vector { Vec }
 import ./workshop
+import ./room
 
-var window_size = Window.size()
+// A pointer that is down. It's a tap until it has moved a few pixels.
+data Press { id: Int, start: Vec }
 
-task follow_window {
-  loop {
-    await Window.wait_for(["resize"])
-    @window_size = Window.size()
-  }
+var press: Press? = none
+var was_dragged = false
+var pointer_spot: Vec? = none
+
+live landing: Fit? = if hand.carried is some(carry) {
+  carry.landing(room.layout, workshop.packing)
+} else {
+  none
 }
 
-// Roughly the pixels that app.css leaves for the shelves. It only chooses how they're arranged.
-fn space_in(window: (Int, Int)) -> Vec {
-  (width, height) = window
-  (beside, around) = if width > 860 {
-    (330, 170)
-  } else if height > 520 {
-    (0, 250)
+fn spot_of(event: PointerEvent) -> Vec {
+  room.layout.size / 2 + pointer.from_middle(event, room.layout.size)
+}
+
+fn grab(event: PointerEvent) {
+  if event.button != 0 or hand.carried is not none { return }
+  @was_dragged = false
+  @press = Press { id: event.id, start: spot_of(event) }
+}
+
+fn pull(event: PointerEvent) {
+  spot = spot_of(event)
+  @pointer_spot = spot
+  held = @press else return
+  is_dragging = if @was_dragged {
+    hand.carried is not none
   } else {
-    (0, 120)
+    (spot - held.start).length() > 8.0 * room.pixel
   }
 
-  Vec { x: F64(max(width - beside, 200)), y: F64(max(height - around, 200)) }
+  if held.id != event.id or not is_dragging { return }
+  shell = nest_at(held.start, room.layout, workshop.packing) else return
+  @was_dragged = true
+  hand.carry_to(shell, room.layout.spots[shell] + spot - held.start, spot)
 }
 
-live space = space_in(@window_size)
-live layout = Shelves(workshop.batch.dolls.value, @space.x / @space.y)
-live label_size = min(@layout.size.x / @space.x * 16.0, 290.0)
+fn release(event: PointerEvent, onto: Fit?) {
+  if @press?.id != event.id { return }
+  @press = none
+  if hand.carried is not none { hand.drop(onto) }
+}
+
+fn spin(event: PointerEvent) {
+  if hand.carried is none { return }
+  event.prevent_default()
+  hand.turn_by(pointer.wheel_degrees(event))
+}
+
+// The browser sends a click at the end of a drag too. One with no count is a screen reader's.
+fn tap(event: PointerEvent, shell: Int) {
+  if event.click_count == 0 or not @was_dragged { hand.choose(shell) }
+}
 
 pub view Stage() {
   <svg
     id="shelves"
-    viewBox="0 0 {@layout.size.x} {@layout.size.y}"
+    viewBox="0 0 {room.layout.size.x} {room.layout.size.y}"
     role="group"
     aria-label="The shelves"
-    font-size={@label_size}
+    font-size={min(17.0 * room.pixel, 320.0)}
+    class.carrying={hand.carried is not none}
+    on.pointerdown={grab(event)}
+    on.pointermove={pull(event)}
+    on.pointerup={release(event, @landing)}
+    on.pointercancel={release(event, none)}
+    on.wheel={spin(event)}
   >
-    for i, top in @layout.boards key i { <Board top={top}/> }
+    for i, top in room.layout.boards key i { <Board top={top}/> }
     for nest in workshop.packing.nests() key nest[0] { <StandingNest nest={nest}/> }
+    if hand.carried is some(carry) {
+      <g class="carried" transform={transform_of(carry.pose)}>
+        <Nest batch={workshop.batch} packing={workshop.packing} doll={carry.doll} mood={:curious}/>
+      </g>
+    }
   </svg>
 }
 
 // It runs on past both sides of the frame, in case the window is wider.
 view Board(top: F64) {
-  (left, width) = (-@layout.size.x, @layout.size.x * 3.0)
+  (left, width) = (-room.layout.size.x, room.layout.size.x * 3.0)
 
   <rect class="shade" x={left} y={top} width={width} height={board_thickness + 110.0}/>
   <rect class="board" x={left} y={top} width={width} height={board_thickness}/>
@@ -65,9 +109,11 @@ view StandingNest(nest: [Int]) {
     :calm
   }
 
+  live spot = room.layout.spots[@shell]
+  live gaze = (((@pointer_spot else @spot) - @spot) / 1500.0).at_most(1.0)
   live foot = Vec { x: @bounds.center().x, y: @bounds.high.y }
 
-  <g transform="translate({@layout.spots[@shell].x} {@layout.spots[@shell].y})">
+  <g transform="translate({@spot.x} {@spot.y})">
     <ellipse class="shade" cx={@foot.x} cy={@foot.y - 10.0} rx={@bounds.size().x * 0.38} ry="42"/>
     <text class="label" x={@foot.x} y={@foot.y + 220.0} aria-hidden="true">
       {workshop.batch.name(@shell)}
@@ -80,11 +126,23 @@ view StandingNest(nest: [Int]) {
       tabindex="0"
       aria-label={nest.map(doll => workshop.batch.name(doll)).join(" holding ")}
       aria-pressed={hand.chosen == @shell}
-      on.click={hand.choose(@shell)}
+      class.away={hand.carried?.doll == @shell}
+      // These two keep the pointer with the nest, so that its click comes here and not to the
+      // <svg>.
+      on.pointerdown={}
+      on.pointermove={}
+      on.click={tap(event, @shell)}
       on.keydown.enter.prevent={hand.choose(@shell)}
       on.keydown.space.prevent={hand.choose(@shell)}
     >
-      <Nest batch={workshop.batch} packing={workshop.packing} doll={@shell} mood={@mood}/>
+      <Nest
+        batch={workshop.batch}
+        packing={workshop.packing}
+        doll={@shell}
+        mood={@mood}
+        gaze={@gaze}
+        opened={@landing?.outer}
+      />
     </g>
   </g>
 }

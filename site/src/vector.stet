@@ -40,3 +40,7 @@ pub fn Bounds.around(points: [Point]) -> Bounds {
 
 pub fn Bounds.size(self) -> Vec { @high - @low }
 pub fn Bounds.center(self) -> Vec { (@low + @high) / 2 }
+
+pub fn Bounds.has(self, spot: Vec) -> Bool {
+  @low.x <= spot.x <= @high.x and @low.y <= spot.y <= @high.y
+}

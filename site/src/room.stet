@@ -1,0 +1,31 @@
+// Arranges the shelves to suit the window.
+import ./shelves { Shelves }
+import ./vector { Vec }
+import ./workshop
+
+var window_size = Window.size()
+
+task follow_window {
+  loop {
+    await Window.wait_for(["resize"])
+    @window_size = Window.size()
+  }
+}
+
+// Roughly the pixels that app.css leaves for the shelves. It only chooses how they're arranged.
+fn space_in(window: (Int, Int)) -> Vec {
+  (width, height) = window
+  (beside, around) = if width > 860 {
+    (330, 170)
+  } else if height > 520 {
+    (0, 250)
+  } else {
+    (0, 120)
+  }
+
+  Vec { x: F64(max(width - beside, 200)), y: F64(max(height - around, 200)) }
+}
+
+live space = space_in(@window_size)
+pub live layout = Shelves(workshop.batch.dolls.value, @space.x / @space.y)
+pub live pixel = @layout.size.x / @space.x

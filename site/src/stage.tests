@@ -1,0 +1,69 @@
+import test_tabs { BrowserTab, css, open_tab }
+import ./player { advice, angle, pick, score }
+
+with test_tabs
+
+const whole_page = css(".page")
+
+fn middle_of(tab: BrowserTab, doll: Int) -> (F64, F64) {
+  box = tab.bounding_box(css("#nest-{doll}"))
+  (box.x + box.width / 2.0, box.y + box.height / 2.0)
+}
+
+fn hover_over(tab: BrowserTab, doll: Int) {
+  (x, y) = middle_of(tab, doll)
+  tab.point_at(whole_page, x, y)
+}
+
+fn drag_over(tab: BrowserTab, inner: Int, outer: Int) {
+  hover_over(tab, inner)
+  tab.pointer_down()
+  hover_over(tab, outer)
+}
+
+test "a doll opens as another is dragged over her, and one who doesn't drop in goes to the bench" {
+  tab = open_tab("/")
+  drag_over(tab, 1, 0)
+  expect tab.attribute(css("#shelves .open"), "data-name") == "Agata"
+  tab.pointer_up()
+  expect angle(tab) == "0" and score(tab) == ["3", "1"] and tab.is_focused(css("#bench"))
+}
+
+test "a doll who's turned to fit on the way goes straight in" {
+  tab = open_tab("/")
+  drag_over(tab, 1, 0)
+  for _ in 0..18 { tab.press("left") }
+  tab.pointer_up()
+  expect tab.count(css("#bench")) == 0 and score(tab) == ["2", "1"]
+}
+
+test "a doll who's dropped on nothing goes home, and can then be tapped" {
+  tab = open_tab("/")
+  drag_over(tab, 2, 0)
+  tab.point_at(whole_page, 5.0, 5.0)
+  tab.pointer_up()
+  expect score(tab) == ["3", "1"] and tab.count(css(".carried, .nest[aria-pressed=true]")) == 0
+  pick(tab, "Cleo")
+  expect advice(tab) == "Now choose a larger doll for Cleo to go in."
+}
+
+test "Escape ends a drag for good" {
+  tab = open_tab("/")
+  drag_over(tab, 2, 1)
+  expect tab.count(css(".carried")) == 1
+  tab.press("escape")
+  hover_over(tab, 0)
+  tab.pointer_up()
+  expect score(tab) == ["3", "1"] and tab.count(css(".carried, #bench")) == 0
+}
+
+test "a touch that's interrupted drops nobody in, but one that's lifted does" {
+  tab = open_tab("/")
+  is_interrupted = each(true, false)
+  (from, to) = (middle_of(tab, 2), middle_of(tab, 0))
+  tab.finger_down(whole_page, from.0, from.1)
+  tab.finger_move(whole_page, to.0, to.1)
+  if is_interrupted { tab.cancel_touch() } else { tab.finger_up() }
+  expect score(tab)[0] == if is_interrupted { "3" } else { "2" }
+  expect tab.count(css(".carried")) == 0
+}
