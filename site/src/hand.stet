@@ -53,7 +53,16 @@ fn try_out(fit: Fit) {
   if fit.outer < fit.inner {
     @hand = :fitting(Fitting(workshop.batch.dolls, fit))
   } else {
-    @remark = "{workshop.batch.name(fit.inner)} is larger than {workshop.batch.name(fit.outer)}, so she can't go inside."
+    @remark = refusal(fit)
+  }
+}
+
+fn refusal(fit: Fit) -> Text {
+  (inner, outer) = (workshop.batch.name(fit.inner), workshop.batch.name(fit.outer))
+  if workshop.packing.fits.any(made => made.inner == fit.outer) {
+    "The only free hollow there is {outer}'s, and {inner} is larger than she is."
+  } else {
+    "{inner} is larger than {outer}, so she can't go inside."
   }
 }
 
@@ -80,5 +89,7 @@ pub fn settle() {
 
 pub fn close_up() {
   fit = @on_bench?.fit else return
-  if workshop.put(fit) { let_go() }
+  if not workshop.put(fit) or workshop.is_at_target { return }
+  @remark =
+    "{workshop.batch.name(fit.inner)} is snug inside {workshop.batch.name(fit.outer)}. Who's next?"
 }

@@ -2,10 +2,11 @@
 import widgets/shortcuts { Command, Listener }
 import ./hand
 import ./vector { Vec }
+import ./workshop
 
 const nudge = 20.0
 
-pub type Shortcut = turn(degrees: Int) | move(Vec) | put_back
+pub type Shortcut = turn(degrees: Int) | move(Vec) | put_back | undo
 
 const with_a_doll: List<Command<Shortcut>> = [
   Command { id: :turn(-5), label: "Turn her left", keys: "left" },
@@ -19,14 +20,18 @@ const with_a_doll: List<Command<Shortcut>> = [
   Command { id: :put_back, label: "Put her back", keys: "escape" },
 ]
 
+const at_any_time: List<Command<Shortcut>> = [Command { id: :undo, label: "Undo", keys: "mod+z" }]
+
+pub const all = with_a_doll + at_any_time
+
 var listener = Listener()
 
 pub fn press(event: KeyEvent) {
-  if hand.is_empty { return }
-  shortcut = @listener.press(event, with_a_doll) else return
+  shortcut = @listener.press(event, if hand.is_empty { at_any_time } else { all }) else return
   match shortcut {
     :turn(degrees) => hand.turn_by(degrees)
     :move(offset) => hand.move_by(offset)
     :put_back => hand.let_go()
+    :undo => workshop.step_back()
   }
 }

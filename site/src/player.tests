@@ -30,3 +30,10 @@ pub fn score(tab: BrowserTab) -> List<Text> { tab.texts(css(".score dd")) }
 pub fn advice(tab: BrowserTab) -> Text { tab.texts(css("#advice")).join("") }
 
 pub fn angle(tab: BrowserTab) -> Text? { tab.attribute(css("#bench"), "aria-valuenow") }
+
+// Each row of the slip, as its names from the outside in.
+pub fn listed_nests(tab: BrowserTab) -> List<Text> {
+  List.filled_by(tab.count(css(".nests li")), row => {
+    tab.texts(css(".nests li:nth-child({row + 1}) :is(b, button)")).join(" ")
+  })
+}

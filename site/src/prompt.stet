@@ -36,5 +36,10 @@ pub view Prompt() {
         </button>
       </div>
     }
+    if hand.chosen is some(shell) and workshop.packing.fit_inside(shell) is some(fit) {
+      <button on.click={workshop.take_out(fit.inner)}>
+        "Or take {name(fit.inner)} out of her"
+      </button>
+    }
   </footer>
 }

@@ -19,3 +19,8 @@ li { display: flex; align-items: baseline; margin: 0; padding: 5px 0; border-bot
 li::before { flex: none; width: 1.6rem; color: #7a6547; font-size: 0.8rem; content: counter(nest); counter-increment: nest }
 li > div { display: flex; flex-wrap: wrap; align-items: baseline; gap: 4px 6px }
 small { color: #7a6547 }
+
+.held { display: inline-flex; align-items: center; gap: 2px; width: auto; padding: 1px 5px 1px 8px; border-radius: 99px; background: #ecdcb6; font-size: 0.87rem }
+.held:hover { background: var(--rule) }
+
+.tools { display: grid; grid-template-columns: 1fr 1fr; gap: 8px }

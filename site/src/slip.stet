@@ -1,4 +1,5 @@
 // The packing slip, which lists the nests.
+import icons { Icon }
 import ./workshop
 
 pub view Slip() {
@@ -11,7 +12,19 @@ pub view Slip() {
     <ol class="nests" aria-label="Nests" tabindex="-1">
       for nest in workshop.packing.nests() key nest[0] { <NestRow nest={nest}/> }
     </ol>
+    <Tools/>
   </aside>
+}
+
+view Tools() {
+  <div class="tools">
+    <button disabled={not workshop.can_undo} on.click={workshop.step_back()}>
+      <Icon name={icons.undo_2}/>"Undo"
+    </button>
+    <button disabled={workshop.packing.fits.is_empty()} on.click={workshop.unpack_all()}>
+      <Icon name={icons.package_open}/>"Unpack all"
+    </button>
+  </div>
 }
 
 view NestRow(nest: [Int]) {
@@ -20,6 +33,12 @@ view NestRow(nest: [Int]) {
       <b>{workshop.batch.name(nest[0])}</b>
       if nest.size == 1 {
         <small>"an empty {workshop.batch.doll(nest[0]).mold.kind.name}"</small>
+      }
+      for doll in nest[1..] {
+        name = workshop.batch.name(doll)
+        <button class="plain held" aria-label="Take out {name}" on.click={workshop.take_out(doll)}>
+          {name}<Icon name={icons.x}/>
+        </button>
       }
     </div>
   </li>
