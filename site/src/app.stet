@@ -2,6 +2,7 @@ import ./bench { Bench }
 import ./hand
 import ./keys
 import ./prompt { Prompt }
+import ./sheets { OpenSheet }
 import ./slip { Slip }
 import ./stage { Stage }
 import ./workshop
@@ -20,6 +21,7 @@ view Page() {
       <Prompt/>
     </main>
     <Slip/>
+    <OpenSheet/>
   </div>
 }
 

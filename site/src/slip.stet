@@ -1,5 +1,6 @@
 // The packing slip, which lists the nests.
 import icons { Icon }
+import ./sheets
 import ./workshop
 
 pub view Slip() {
@@ -21,9 +22,10 @@ view Tools() {
     <button disabled={not workshop.can_undo} on.click={workshop.step_back()}>
       <Icon name={icons.undo_2}/>"Undo"
     </button>
-    <button disabled={workshop.packing.fits.is_empty()} on.click={workshop.unpack_all()}>
+    <button disabled={workshop.packing.fits.is_empty()} on.click={workshop.repack([])}>
       <Icon name={icons.package_open}/>"Unpack all"
     </button>
+    <button on.click={sheets.show(:solution)}><Icon name={icons.eye}/>"Show fewest"</button>
   </div>
 }
 

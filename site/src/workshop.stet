@@ -29,9 +29,10 @@ pub fn take_out(doll: Int) {
   finish_change()
 }
 
-pub fn unpack_all() {
+pub fn repack(take fits: List<Fit>) {
+  if fits == @packing.fits { return }
   @history.record(@packing.fits)
-  @play.repack([])
+  @play.repack(fits)
   finish_change()
 }
 

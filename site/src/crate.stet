@@ -1,0 +1,31 @@
+// A packing's nests, cut open and laid in straw, all at one scale.
+import ./batch { Batch }
+import ./figures { Mood, Nest }
+import ./packing { Packing }
+
+pub view Crate(batch: Batch, packing: Packing, mood: Mood) {
+  live nests = packing.nests()
+  live side = cell_side(batch)
+
+  <ul class="crate" class.crowded={@nests.size > 4}>
+    for nest in @nests key nest[0] {
+      corner = batch.doll(nest[0]).bounds().center() - @side / 2.0
+      <li>
+        <svg viewBox="{corner.x} {corner.y} {@side} {@side}" aria-hidden="true">
+          <Nest batch={batch} packing={packing} doll={nest[0]} mood={mood}/>
+        </svg>
+        <span>{nest.map(doll => batch.name(doll)).join(" › ")}</span>
+      </li>
+    }
+  </ul>
+}
+
+fn cell_side(batch: Batch) -> F64 {
+  var longest = 0.0
+  for doll in batch.dolls.value {
+    size = doll.bounds().size()
+    longest = max(longest, max(size.x, size.y))
+  }
+
+  longest * 1.04
+}

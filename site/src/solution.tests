@@ -1,0 +1,28 @@
+import test_tabs { css, open_tab }
+import ./player { listed_nests, pack, score }
+
+with test_tabs
+
+test "looking at the fewest leaves the player's nests alone" {
+  tab = open_tab("/")
+  pack(tab, "Cleo", "Agata")
+  tab.click("Show fewest")
+  expect tab.texts(css("dialog h2")) == ["The fewest found: 1 nest"]
+  expect tab.has_text(css("dialog p"), "the 3 pairs")
+  expect tab.texts(css(".crate li")) == ["Agata › Bruna › Cleo"]
+  expect tab.texts(css(".placements b")) == ["Bruna in Agata", "Cleo in Bruna"]
+  tab.click("Back to the shelves")
+  expect listed_nests(tab) == ["Agata Cleo", "Bruna"]
+}
+
+test "the fewest can be taken over, and undone in one step however often it's taken" {
+  tab = open_tab("/")
+  for _ in 0..2 {
+    tab.click("Show fewest")
+    tab.click("Pack them this way")
+  }
+
+  expect score(tab) == ["1", "1"]
+  tab.click("Undo")
+  expect score(tab) == ["3", "1"]
+}
