@@ -37,3 +37,9 @@ pub fn listed_nests(tab: BrowserTab) -> List<Text> {
     tab.texts(css(".nests li:nth-child({row + 1}) :is(b, button)")).join(" ")
   })
 }
+
+pub fn open_batch(tab: BrowserTab, number: Int) {
+  tab.click("Batches")
+  tab.type("Batch number", "{number}")
+  tab.click("Open")
+}

@@ -1,8 +1,9 @@
 // Which dialog is open, if any.
 import ./hand
+import ./picker { Picker }
 import ./solution { Solution }
 
-pub type Sheet = solution
+pub type Sheet = solution | batches
 
 var current: Sheet? = none
 
@@ -14,6 +15,7 @@ pub fn show(sheet: Sheet) {
 pub view OpenSheet() {
   if @current is some(sheet) {
     match sheet {
+      :batches => <Picker on.close={@current = none}/>
       :solution => <Solution on.close={@current = none}/>
     }
   }

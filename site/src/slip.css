@@ -11,6 +11,7 @@ aside {
 
 h2, p { margin: 0 }
 h2 { margin: 2px 0 4px; font-size: 1.7rem; line-height: 1.15 }
+.top { display: flex; align-items: center; justify-content: space-between }
 .eyebrow { color: var(--primary-text); font-size: 0.75rem; font-weight: 700; letter-spacing: 0.1em; text-transform: uppercase }
 .motto { font: italic 1.05rem/1.3 var(--font-heading) }
 

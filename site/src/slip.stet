@@ -6,7 +6,10 @@ import ./workshop
 pub view Slip() {
   <aside aria-label="Packing slip">
     <header>
-      <p class="eyebrow">"Batch {workshop.batch.number} · {workshop.batch.size()} dolls"</p>
+      <div class="top">
+        <p class="eyebrow">"Batch {workshop.batch.number} · {workshop.batch.size()} dolls"</p>
+        <button class="small" on.click={sheets.show(:batches)}>"Batches"</button>
+      </div>
       <h2>{workshop.batch.title}</h2>
       <p class="motto">{workshop.batch.motto}</p>
     </header>

@@ -1,13 +1,15 @@
 // The batch that's being packed, and every change that's made to it.
+import storage
 import extra/undo { History }
-import ./batch { Batch }
-import ./game { Game }
+import ./batch { Batch, BatchNumber }
 import ./hand
+import ./ledger { Ledger, Progress }
 import ./packing { Fit }
-import ./search { find_fits }
 
-pub var batch = Batch(1)
-var play = Game(@batch.dolls, find_fits(@batch.dolls.value))
+live saved = storage.slot("odd-dolls", Ledger {}, on.outside_change: follow_other_tab())
+
+pub var batch = Batch(@saved.value.current)
+var play = @saved.value.resume(@batch)
 var history = History<List<Fit>>.new()
 
 pub live packing = @play.packing
@@ -15,11 +17,35 @@ pub live target = @play.target
 pub live is_at_target = @play.spare_nests() == 0
 pub live can_undo = @history.can_undo()
 
+pub fn progress(number: BatchNumber) -> Progress { @saved.value.progress(number) }
+
+pub fn open(number: BatchNumber) {
+  @batch = Batch(number)
+  resume()
+  @saved.change(it => it.current = number)
+}
+
+fn resume() {
+  @play = @saved.value.resume(@batch)
+  @history.clear()
+  hand.let_go()
+}
+
+fn follow_other_tab() {
+  if progress(@batch.number).fits != @packing.fits { resume() }
+}
+
+fn save(take updated: Progress) {
+  number = @batch.number
+  @saved.change(it => it.batches[number] = copy updated)
+}
+
 pub fn put(fit: Fit) -> Bool {
   before = copy @packing.fits
+  is_find = not @target.knows(fit.inner, fit.outer)
   if not @play.put(fit) { return false }
   @history.record(before)
-  finish_change()
+  finish_change(find: if is_find { fit } else { none })
   true
 }
 
@@ -43,5 +69,16 @@ pub fn step_back() {
   finish_change()
 }
 
-// Whatever the player was holding may now be inside another doll.
-fn finish_change() { hand.let_go() }
+fn finish_change(find: Fit? = none) {
+  // Whatever the player was holding may now be inside another doll.
+  hand.let_go()
+
+  var updated = Progress {
+    ..progress(@batch.number),
+    fits: @packing.fits,
+    fewest: @target.nest_count(),
+  }
+
+  if find is some(fit) { updated.finds.push(fit) }
+  save(updated)
+}

@@ -1,0 +1,47 @@
+// The dialog that chooses a batch.
+import widgets/dialog { Dialog }
+import ./batch { Batch, BatchNumber, last_batch }
+import ./catalog { catalog }
+import ./figures { PaintedDoll }
+import ./workshop
+
+pub view Picker(on.close) {
+  var number: BatchNumber? = (workshop.batch.number + 1).clamp(catalog.size + 1, last_batch)
+
+  fn open(chosen: BatchNumber) {
+    if chosen != workshop.batch.number { workshop.open(chosen) }
+    on.close()
+  }
+
+  <Dialog class="sheet-of-paper" aria-labelledby="picker-title" on.close={on.close()}>
+    <h2 id="picker-title">"The order book"</h2>
+    <div class="orders">
+      for i in 0..catalog.size { <OrderCard number={i + 1} on.choose={open(i + 1)}/> }
+    </div>
+    <p>
+      "Batches {catalog.size + 1} to {last_batch} are cast when you open them. "
+      "A number always gives the same dolls, so you can pass one to a friend."
+    </p>
+    <form on.submit={if @number is some(chosen) { open(chosen) }}>
+      <label>"Batch number" <input inputmode="numeric" value={edit @number}/></label>
+      <button disabled={@number is none}>"Open"</button>
+      <button type="button" class="end" on.click={on.close()}>"Close"</button>
+    </form>
+  </Dialog>
+}
+
+view OrderCard(number: BatchNumber, on.choose) {
+  live batch = Batch(number)
+
+  <button class="plain order" aria-current={number == workshop.batch.number} on.click={on.choose()}>
+    bounds = @batch.doll(0).bounds()
+    <svg
+      viewBox="{bounds.low.x} {bounds.low.y} {bounds.size().x} {bounds.size().y}"
+      aria-hidden="true"
+    >
+      <PaintedDoll batch={@batch} doll={0}/>
+    </svg>
+    <b>"{number}. {@batch.title}"</b>
+    <small>"{@batch.size()} dolls"</small>
+  </button>
+}
