@@ -29,7 +29,7 @@ test "a nest can be built from the inside out, or from the outside in" {
   }
 
   expect tab.attribute(css("#shelves .nest"), "aria-label") == "Agata holding Bruna holding Cleo"
-  expect score(tab) == ["1", "1"] and advice(tab).ends_with("Send them off!")
+  expect score(tab) == ["1", "1"] and advice(tab) == "That matches the fewest nests found!"
 }
 
 test "a larger doll is refused, and choosing a doll twice puts her down" {

@@ -9,6 +9,13 @@ import ./search { find_fits }
 pub data Progress { fits: List<Fit> = [], finds: List<Fit> = [], fewest: Int = 0, best_sent: Int? = none }
 pub Progress is Json
 
+pub fn Progress.note_sent(edit self, nest_count: Int) {
+  // Sending a batch again never loses a better score.
+  claim @best_sent is some(best) and best <= nest_count and best <= (old @best_sent else nest_count)
+
+  @best_sent = min(nest_count, @best_sent else nest_count)
+}
+
 pub data Ledger { current: BatchNumber = 1, batches: Map<Int, Progress> = Map() }
 pub Ledger is Json
 

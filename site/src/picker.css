@@ -5,6 +5,7 @@
 .order[aria-current="true"] { border-color: var(--primary); box-shadow: 0 0 0 1px var(--primary) }
 .order svg { width: 88px; height: 88px; margin-bottom: 6px }
 small { color: #7a6547 }
+.star { color: #b87a00 }
 
 form { display: flex; flex-flow: row wrap; align-items: end; gap: 8px; margin-top: 12px }
 input { width: 8rem }

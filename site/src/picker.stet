@@ -32,6 +32,7 @@ pub view Picker(on.close) {
 
 view OrderCard(number: BatchNumber, on.choose) {
   live batch = Batch(number)
+  live progress = workshop.progress(number)
 
   <button class="plain order" aria-current={number == workshop.batch.number} on.click={on.choose()}>
     bounds = @batch.doll(0).bounds()
@@ -42,6 +43,12 @@ view OrderCard(number: BatchNumber, on.choose) {
       <PaintedDoll batch={@batch} doll={0}/>
     </svg>
     <b>"{number}. {@batch.title}"</b>
-    <small>"{@batch.size()} dolls"</small>
+    <small>
+      "{@batch.size()} dolls"
+      if @progress.best_sent is some(best) {
+        ", sent in {best}"
+        if best <= @progress.fewest { <span class="star" role="img" aria-label="the fewest found">" ★"</span> }
+      }
+    </small>
   </button>
 }

@@ -5,7 +5,7 @@ div { display: flex; gap: 8px }
 
 button { border: 1px solid #fff5; background: #fff1; color: var(--paper); box-shadow: none }
 button:hover { background: #fff3 }
-.close-up:enabled { border-color: transparent; background: var(--clear); color: var(--deep); font-weight: 700 }
+.go:enabled { border-color: transparent; background: var(--clear); color: var(--deep); font-weight: 700 }
 
 @media (width <= 860px) {
   p { font-size: 1.05rem }

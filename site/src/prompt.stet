@@ -1,6 +1,7 @@
 // The line under the shelves, which says what to do next, and the bench's buttons.
 import icons { Icon }
 import ./hand
+import ./sheets
 import ./workshop
 
 fn name(doll: Int) -> Text { workshop.batch.name(doll) }
@@ -15,7 +16,7 @@ fn advice() -> Text {
 
   if hand.carried is some(carry) { return "Drop {name(carry.doll)} on a larger doll." }
   if hand.chosen is some(doll) { return "Now choose a larger doll for {name(doll)} to go in." }
-  if workshop.is_at_target { return "That matches the fewest nests found. Send them off!" }
+  if workshop.is_at_target { return "That matches the fewest nests found!" }
   "Drag a doll onto a larger one, or tap one and then the other."
 }
 
@@ -31,7 +32,7 @@ pub view Prompt() {
         <button class="icon" aria-label="Turn right" on.click={hand.turn_by(15)}>
           <Icon name={icons.rotate_cw}/>
         </button>
-        <button class="close-up" disabled={not fitting.is_clear()} on.click={hand.close_up()}>
+        <button class="go" disabled={not fitting.is_clear()} on.click={hand.close_up()}>
           "Close her up"
         </button>
       </div>
@@ -40,6 +41,9 @@ pub view Prompt() {
       <button on.click={workshop.take_out(fit.inner)}>
         "Or take {name(fit.inner)} out of her"
       </button>
+    }
+    if hand.is_empty and workshop.is_at_target {
+      <button class="go" on.click={sheets.send_off()}><Icon name={icons.truck}/>"Send them off"</button>
     }
   </footer>
 }

@@ -1,9 +1,11 @@
 // Which dialog is open, if any.
 import ./hand
 import ./picker { Picker }
+import ./receipt { Receipt }
 import ./solution { Solution }
+import ./workshop
 
-pub type Sheet = solution | batches
+pub type Sheet = solution | batches | receipt
 
 var current: Sheet? = none
 
@@ -12,10 +14,16 @@ pub fn show(sheet: Sheet) {
   @current = sheet
 }
 
+pub fn send_off() {
+  workshop.send_off()
+  show(:receipt)
+}
+
 pub view OpenSheet() {
   if @current is some(sheet) {
     match sheet {
       :batches => <Picker on.close={@current = none}/>
+      :receipt => <Receipt on.close={@current = none} on.show_fewest={show(:solution)}/>
       :solution => <Solution on.close={@current = none}/>
     }
   }

@@ -25,3 +25,4 @@ small { color: #7a6547 }
 .held:hover { background: var(--rule) }
 
 .tools { display: grid; grid-template-columns: 1fr 1fr; gap: 8px }
+.send { grid-column: 1 / -1; min-height: 44px; font-size: 1.05rem }

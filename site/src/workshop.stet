@@ -35,11 +35,6 @@ fn follow_other_tab() {
   if progress(@batch.number).fits != @packing.fits { resume() }
 }
 
-fn save(take updated: Progress) {
-  number = @batch.number
-  @saved.change(it => it.batches[number] = copy updated)
-}
-
 pub fn put(fit: Fit) -> Bool {
   before = copy @packing.fits
   is_find = not @target.knows(fit.inner, fit.outer)
@@ -73,12 +68,23 @@ fn finish_change(find: Fit? = none) {
   // Whatever the player was holding may now be inside another doll.
   hand.let_go()
 
-  var updated = Progress {
-    ..progress(@batch.number),
-    fits: @packing.fits,
-    fewest: @target.nest_count(),
-  }
-
+  var updated = progress_now()
   if find is some(fit) { updated.finds.push(fit) }
   save(updated)
 }
+
+pub fn send_off() {
+  var updated = progress_now()
+  updated.note_sent(@packing.nest_count())
+  save(updated)
+}
+
+fn progress_now() -> Progress {
+  Progress { ..progress(@batch.number), fits: @packing.fits, fewest: @target.nest_count() }
+}
+
+fn save(take updated: Progress) {
+  number = @batch.number
+  @saved.change(it => it.batches[number] = copy updated)
+}
+

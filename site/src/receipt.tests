@@ -1,0 +1,45 @@
+import test_tabs { css, open_tab }
+import ./player { open_batch, pack, score, try_in, turn_until_clear }
+
+with test_tabs
+
+test "the obvious pairing strands a doll, and the receipt says what it cost" {
+  set_time_limit(120s)
+  tab = open_tab("/")
+  open_batch(tab, 2)
+  pack(tab, "Juno", "Hana")
+  try_in(tab, "Katya", "Ines")
+  expect not turn_until_clear(tab)
+  tab.click("Send off 3 nests")
+  expect tab.texts(css("dialog h2, dialog p"))
+    == ["4 dolls sent in 3 nests", "They could have gone in 2 nests, which is 1 fewer."]
+  expect tab.texts(css(".crate li")) == ["Hana › Juno", "Ines", "Katya"]
+  tab.click("Show me how")
+  expect tab.texts(css(".crate li")) == ["Hana › Katya", "Ines › Juno"]
+}
+
+test "a batch that meets the target is stamped, and leads to the next" {
+  tab = open_tab("/")
+  pack(tab, "Cleo", "Bruna")
+  pack(tab, "Bruna", "Agata")
+  tab.click("Send them off")
+  expect tab.texts(css("dialog h2, .stamp")) == ["3 dolls sent in 1 nest", "Snugly packed"]
+  tab.click("Next batch")
+  expect score(tab) == ["4", "2"]
+}
+
+test "the order book keeps each batch's best, with a star only for the fewest" {
+  tab = open_tab("/")
+  tab.click("Send off 3 nests")
+  tab.click("Next batch")
+  tab.click("Show fewest")
+  tab.click("Pack them this way")
+  tab.click("Send off 2 nests")
+  tab.click("Back to the shelves")
+  tab.click("Unpack all")
+  tab.click("Send off 4 nests")
+  tab.reload()
+  tab.click("Batches")
+  expect tab.texts(css(".order small"))[..3]
+    == ["3 dolls, sent in 3", "4 dolls, sent in 2 ★", "6 dolls"]
+}
