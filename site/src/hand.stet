@@ -13,6 +13,9 @@ var hand = Hand.empty
 // What the page has to say about the last thing that was done.
 pub var remark: Text? = none
 
+// The dolls that the remark points out.
+pub var hinted: List<Int> = []
+
 pub live is_empty = @hand is :empty
 pub live chosen: Int? = if @hand is :chosen(doll) { doll } else { none }
 pub live carried: Carry? = if @hand is :carrying(it) { it } else { none }
@@ -21,6 +24,7 @@ pub live on_bench: Fitting? = if @hand is :fitting(it) { it } else { none }
 pub fn let_go() {
   @hand = :empty
   @remark = none
+  @hinted = []
 }
 
 // The first nest that's chosen is picked up, and is tried in the second.
@@ -36,7 +40,7 @@ pub fn choose(shell: Int) {
 
 pub fn carry_to(doll: Int, position: Vec, pointer: Vec) {
   angle = @carried?.pose.angle else 0
-  @remark = none
+  let_go()
   @hand = :carrying(Carry { doll, pose: Pose(position, angle), pointer })
 }
 
@@ -58,7 +62,7 @@ fn try_out(fit: Fit) {
 }
 
 fn refusal(fit: Fit) -> Text {
-  (inner, outer) = (workshop.batch.name(fit.inner), workshop.batch.name(fit.outer))
+  (inner, outer) = names(fit)
   if workshop.packing.fits.any(made => made.inner == fit.outer) {
     "The only free hollow there is {outer}'s, and {inner} is larger than she is."
   } else {
@@ -66,30 +70,65 @@ fn refusal(fit: Fit) -> Text {
   }
 }
 
+fn adjust(change: fn(edit Fitting)) {
+  @remark = none
+  if edit @hand is :fitting(it) { change(edit it) }
+}
+
 pub fn turn_by(degrees: Int) {
-  if edit @hand is :fitting(it) { it.turn_by(degrees) }
   if edit @hand is :carrying(it) { it.pose = it.pose.turned(degrees) }
+  adjust(it => it.turn_by(degrees))
 }
 
-pub fn move_by(offset: Vec) {
-  if edit @hand is :fitting(it) { it.move_to(it.fit.pose.position() + offset) }
-}
-
-pub fn turn_to(degrees: Int) {
-  if edit @hand is :fitting(it) { it.turn_to(degrees) }
-}
-
-pub fn move_to(position: Vec) {
-  if edit @hand is :fitting(it) { it.move_to(position) }
-}
-
-pub fn settle() {
-  if edit @hand is :fitting(it) { it.settle() }
-}
+pub fn turn_to(degrees: Int) { adjust(it => it.turn_to(degrees)) }
+pub fn move_by(offset: Vec) { adjust(it => it.move_to(it.fit.pose.position() + offset)) }
+pub fn move_to(position: Vec) { adjust(it => it.move_to(position)) }
+pub fn settle() { adjust(it => it.settle()) }
 
 pub fn close_up() {
   fit = @on_bench?.fit else return
-  if not workshop.put(fit) or workshop.is_at_target { return }
-  @remark =
-    "{workshop.batch.name(fit.inner)} is snug inside {workshop.batch.name(fit.outer)}. Who's next?"
+  fewest = workshop.target.nest_count()
+  if not workshop.put(fit) { return }
+  (inner, outer) = names(fit)
+  if workshop.target.nest_count() < fewest {
+    @remark = "Nobody knew that {inner} fits in {outer}! You've lowered the fewest found."
+  } else if not workshop.is_at_target {
+    @remark = "{inner} is snug inside {outer}. Who's next?"
+  }
+}
+
+pub fn ask_for_hint() {
+  if @on_bench?.fit is some(fit) { show_the_way(fit) } else { suggest_a_move() }
+}
+
+fn show_the_way(tried: Fit) {
+  known =
+    workshop.target.known.first_where(it => it.inner == tried.inner and it.outer == tried.outer)
+  let_go()
+  try_out(known else tried)
+  (inner, outer) = names(tried)
+  if known is none and not tried.is_real(workshop.batch.dolls.value) {
+    @remark = "Nobody has found a way to fit {inner} in {outer}."
+  }
+}
+
+fn suggest_a_move() {
+  let_go()
+  move = workshop.next_hint() else return
+  match move {
+    :put(fit) => {
+      (inner, outer) = names(fit)
+      @remark = "Try {inner} in {outer}."
+      @hinted = [fit.inner, fit.outer]
+    }
+    :take_out(fit) => {
+      (inner, outer) = names(fit)
+      @remark = "Somebody is stranded. Take {inner} out of {outer}."
+      @hinted = [fit.inner]
+    }
+  }
+}
+
+fn names(fit: Fit) -> (Text, Text) {
+  (workshop.batch.name(fit.inner), workshop.batch.name(fit.outer))
 }

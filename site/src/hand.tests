@@ -1,5 +1,5 @@
 import test_tabs { css, open_tab }
-import ./player { advice, angle, pack, pick, score, try_in, turn_until_clear }
+import ./player { advice, angle, open_batch, pack, pick, score, try_in, turn_until_clear }
 
 with test_tabs
 
@@ -62,4 +62,29 @@ test "sliding her into the wall spoils a fit" {
   for _ in 0..10 { tab.press("w") }
   tab.press("enter")
   expect score(tab) == ["2", "1"]
+}
+
+test "hints say who to take out, who to try, and then how she goes in" {
+  tab = open_tab("/")
+  pack(tab, "Cleo", "Agata")
+  tab.click("Hint")
+  expect advice(tab) == "Somebody is stranded. Take Cleo out of Agata."
+  tab.click("Take out Cleo")
+  tab.click("Hint")
+  expect advice(tab) == "Try Bruna in Agata."
+  expect tab.count(css(".hinted")) == 2 and tab.count(css("#nest-2.hinted")) == 0
+  try_in(tab, "Bruna", "Agata")
+  tab.click("Hint")
+  tab.click("Close her up")
+  expect score(tab) == ["2", "1"]
+}
+
+test "a hint on the bench owns up when no way is known" {
+  tab = open_tab("/")
+  open_batch(tab, 2)
+  try_in(tab, "Katya", "Ines")
+  tab.click("Hint")
+  expect advice(tab) == "Nobody has found a way to fit Katya in Ines."
+  tab.click("Turn left")
+  expect advice(tab).starts_with("Katya is stuck") and angle(tab) == "345"
 }

@@ -1,5 +1,6 @@
 // The packing slip, which lists the nests.
 import icons { Icon }
+import ./hand
 import ./sheets
 import ./workshop
 
@@ -27,6 +28,9 @@ view Tools() {
     </button>
     <button disabled={workshop.packing.fits.is_empty()} on.click={workshop.repack([])}>
       <Icon name={icons.package_open}/>"Unpack all"
+    </button>
+    <button disabled={workshop.is_at_target} on.click={hand.ask_for_hint()}>
+      <Icon name={icons.lightbulb}/>"Hint"
     </button>
     <button on.click={sheets.show(:solution)}><Icon name={icons.eye}/>"Show fewest"</button>
     <button class="send" class.primary={workshop.is_at_target} on.click={sheets.send_off()}>

@@ -14,7 +14,7 @@ svg { position: absolute; inset: 0; width: 100%; height: 100%; touch-action: non
 
 .nest { outline: none; cursor: grab; transform-box: fill-box; transform-origin: 50% 85%; transition: rotate 0.3s }
 .nest:focus-visible { filter: drop-shadow(0 0 30px #fff) drop-shadow(0 0 20px #fff) }
-.nest[aria-pressed="true"] { filter: drop-shadow(0 0 25px var(--gold)) drop-shadow(0 0 90px var(--gold)) }
+.nest[aria-pressed="true"], .nest.hinted { filter: drop-shadow(0 0 25px var(--gold)) drop-shadow(0 0 90px var(--gold)) }
 .nest.away { opacity: 0.15 }
 .carried { filter: drop-shadow(0 60px 50px #0007) }
 .carrying, .carrying .nest { cursor: grabbing }

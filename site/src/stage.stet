@@ -126,6 +126,7 @@ view StandingNest(nest: [Int]) {
       tabindex="0"
       aria-label={nest.map(doll => workshop.batch.name(doll)).join(" holding ")}
       aria-pressed={hand.chosen == @shell}
+      class.hinted={nest.any(doll => hand.hinted.has(doll))}
       class.away={hand.carried?.doll == @shell}
       // These two keep the pointer with the nest, so that its click comes here and not to the
       // <svg>.

@@ -3,6 +3,7 @@ import storage
 import extra/undo { History }
 import ./batch { Batch, BatchNumber }
 import ./hand
+import ./hint { Hint, hint_for }
 import ./ledger { Ledger, Progress }
 import ./packing { Fit }
 
@@ -16,6 +17,8 @@ pub live packing = @play.packing
 pub live target = @play.target
 pub live is_at_target = @play.spare_nests() == 0
 pub live can_undo = @history.can_undo()
+
+pub fn next_hint() -> Hint? { hint_for(@play) }
 
 pub fn progress(number: BatchNumber) -> Progress { @saved.value.progress(number) }
 
