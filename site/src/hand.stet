@@ -3,6 +3,7 @@ import ./carry { Carry }
 import ./doll { Pose }
 import ./fitting { Fitting }
 import ./packing { Fit }
+import ./sound
 import ./vector { Vec }
 import ./workshop
 
@@ -72,7 +73,11 @@ fn refusal(fit: Fit) -> Text {
 
 fn adjust(change: fn(edit Fitting)) {
   @remark = none
-  if edit @hand is :fitting(it) { change(edit it) }
+  if edit @hand is :fitting(it) {
+    was_clear = it.is_clear()
+    change(edit it)
+    if it.is_clear() and not was_clear { sound.play(:clear) }
+  }
 }
 
 pub fn turn_by(degrees: Int) {
@@ -89,6 +94,7 @@ pub fn close_up() {
   fit = @on_bench?.fit else return
   fewest = workshop.target.nest_count()
   if not workshop.put(fit) { return }
+  sound.play(if workshop.is_at_target { :best } else { :closed })
   (inner, outer) = names(fit)
   if workshop.target.nest_count() < fewest {
     @remark = "Nobody knew that {inner} fits in {outer}! You've lowered the fewest found."

@@ -1,11 +1,12 @@
 // Which dialog is open, if any.
 import ./hand
+import ./help { Help }
 import ./picker { Picker }
 import ./receipt { Receipt }
 import ./solution { Solution }
 import ./workshop
 
-pub type Sheet = solution | batches | receipt
+pub type Sheet = solution | batches | receipt | help
 
 var current: Sheet? = none
 
@@ -23,6 +24,7 @@ pub view OpenSheet() {
   if @current is some(sheet) {
     match sheet {
       :batches => <Picker on.close={@current = none}/>
+      :help => <Help on.close={@current = none}/>
       :receipt => <Receipt on.close={@current = none} on.show_fewest={show(:solution)}/>
       :solution => <Solution on.close={@current = none}/>
     }

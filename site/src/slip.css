@@ -26,3 +26,5 @@ small { color: #7a6547 }
 
 .tools { display: grid; grid-template-columns: 1fr 1fr; gap: 8px }
 .send { grid-column: 1 / -1; min-height: 44px; font-size: 1.05rem }
+
+footer { display: flex; justify-content: space-between; font-size: 0.87rem }

@@ -2,6 +2,7 @@
 import icons { Icon }
 import ./hand
 import ./sheets
+import ./sound
 import ./workshop
 
 pub view Slip() {
@@ -18,6 +19,12 @@ pub view Slip() {
       for nest in workshop.packing.nests() key nest[0] { <NestRow nest={nest}/> }
     </ol>
     <Tools/>
+    <footer>
+      <button class="link" on.click={sheets.show(:help)}>"How to play"</button>
+      <button class="link" on.click={sound.toggle()}>
+        if sound.is_on { "Turn sound off" } else { "Turn sound on" }
+      </button>
+    </footer>
   </aside>
 }
 

@@ -1,0 +1,34 @@
+// The dialog that explains the game.
+import widgets/dialog { Dialog }
+import widgets/shortcuts
+import ./keys
+
+pub view Help(on.close) {
+  <Dialog class="sheet-of-paper" aria-labelledby="help-title" on.close={on.close()}>
+    <h2 id="help-title" tabindex="-1" autofocus>"How to play"</h2>
+    <p>"The molds have warped, but the dolls still have to go. Send them in as few nests as you can."</p>
+    <div class="columns">
+      <ol class="wide">
+        <li><b>"Drag a doll onto a larger one,"</b> " or tap one and then the other."</li>
+        <li>
+          <b>"Turn her with the ring"</b>
+          ", the wheel or the arrow keys, until none of her edge is red. "
+          "The wall nudges her inward, and you can drag her too."
+        </li>
+        <li>
+          <b>"Close her up."</b>
+          " A doll holds just one other directly, so whoever is added to a nest goes in its innermost doll."
+        </li>
+        <li>
+          <b>"Mind who's left over."</b>
+          " A roomy doll may be someone else's only home. To take a doll out, press her name on the packing slip."
+        </li>
+      </ol>
+      <div>
+        <p>"Tab and Enter choose a doll, and Enter closes her up."</p>
+        <shortcuts.Sheet commands={keys.all}/>
+      </div>
+    </div>
+    <footer><button class="primary" on.click={on.close()}>"Back to the shelves"</button></footer>
+  </Dialog>
+}
