@@ -7,6 +7,8 @@
   --font-sans: "Avenir Next", "Segoe UI", Roboto, "Helvetica Neue", Arial, sans-serif;
   --font-size: 15px;
   --radius: 10px;
+  --secondary: #f1e3c0;
+  --input: #7a6547;
 
   --wall: #17393c;
   --deep: #0e2629;

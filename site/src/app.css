@@ -1,4 +1,4 @@
-.page { display: grid; grid-template: minmax(0, 1fr) / minmax(0, 1fr) 330px; height: 100dvh }
+.page { display: grid; grid-template: minmax(0, 1fr) / minmax(0, 1fr) 330px; height: 100dvh; outline: none }
 
 main {
   display: flex;
@@ -29,7 +29,7 @@ dd { margin: 0; font: 700 2rem/1 var(--font-heading); font-variant-numeric: lini
 
 @media (width <= 860px) {
   .page { display: block; height: auto }
-  main { height: calc(100svh - 66px) }
+  main { height: calc(100svh - 118px) }
   header { padding: 10px 12px 2px }
   h1 { font-size: 1.35rem }
   .score div { padding: 0 10px }

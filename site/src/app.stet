@@ -7,9 +7,17 @@ import ./slip { Slip }
 import ./stage { Stage }
 import ./workshop
 
+// On a phone, a batch is chosen from further down the page.
+task show_each_batch {
+  restart on workshop.batch.number
+
+  _ = await Window.next_frame()
+  Window.scroll_into_view("workshop")
+}
+
 view Page() {
   <div class="page light" on.keydown={keys.press(event)}>
-    <main>
+    <main id="workshop">
       <header>
         <h1>"Dolls Inside " <em>"Odd"</em> " Dolls"</h1>
         <Score/>

@@ -1,4 +1,5 @@
-import test_tabs { css, open_tab }
+import test_tabs { css, open_tab, wait }
+import ./player { open_batch }
 
 with test_tabs
 
@@ -19,4 +20,16 @@ test "the help lists the keys, and the choice of sound is remembered" {
   tab.click("Turn sound off")
   tab.reload()
   expect tab.is_visible("Turn sound on")
+}
+
+test "on a phone, a new batch is all in view" {
+  set_time_limit(120s)
+  tab = open_tab("/")
+  tab.resize(360, 700)
+  open_batch(tab, 4)
+  wait(1s)
+  expect not tab.overflows_horizontally(css("html"))
+  expect tab.bounding_box(css("main")).y == 0.0
+  send = tab.bounding_box("Send off 6 nests")
+  expect send.y + send.height <= 700.0
 }

@@ -1,9 +1,10 @@
 // A packing's nests, cut open and laid in straw, all at one scale.
 import ./batch { Batch }
-import ./figures { Mood, Nest }
+import ./figures { Mood, Nest, PaintedDoll }
 import ./packing { Packing }
 
-pub view Crate(batch: Batch, packing: Packing, mood: Mood) {
+// With `has_lids`, each nest closes after a moment, and opens again under the pointer.
+pub view Crate(batch: Batch, packing: Packing, mood: Mood, has_lids: Bool = false) {
   live nests = packing.nests()
   live side = cell_side(batch)
 
@@ -13,6 +14,9 @@ pub view Crate(batch: Batch, packing: Packing, mood: Mood) {
       <li>
         <svg viewBox="{corner.x} {corner.y} {@side} {@side}" aria-hidden="true">
           <Nest batch={batch} packing={packing} doll={nest[0]} mood={mood}/>
+          if has_lids {
+            <g class="lid"><PaintedDoll batch={batch} doll={nest[0]} mood={mood}/></g>
+          }
         </svg>
         <span>{nest.map(doll => batch.name(doll)).join(" › ")}</span>
       </li>

@@ -14,9 +14,10 @@
 .doll { --line: #2d1b17; --cream: #fff6e0; --gold: #ffd873; stroke-linejoin: round; stroke-linecap: round }
 
 /* The lines round a doll are thin, so that they don't hide the gap that she has to leave. */
-.wall, .hollow, .contour { stroke: var(--line); stroke-width: 7 }
+.wall, .contour { fill-rule: evenodd; stroke: var(--line); stroke-width: 7 }
 .wall, .scarf, .petal { fill: var(--scarf) }
-.hollow { fill: color-mix(in oklab, var(--scarf) 14%, #f6e3bd) }
+.hollow { fill: #f7e8c8 }
+.faded { opacity: 0.32 }
 .dress { fill: var(--dress) }
 .contour, .beads, .braid, .shine, .halo, .pen { fill: none }
 

@@ -14,7 +14,7 @@ pub table Mood | mouth: Str                                     | brows: Str {
 
 pub fn transform_of(pose: Pose) -> Text { "translate({pose.x} {pose.y}) rotate({pose.angle})" }
 
-// A doll and all that's inside her. Only the innermost is whole, so a face means an empty hollow.
+// A doll and all that's inside her. Only the innermost is whole, since only she has room.
 // If she's the one who's `opened`, she's cut open too.
 pub view Nest(
   batch: Batch,
@@ -43,12 +43,18 @@ pub view Nest(
   }
 }
 
+// Her paintwork shows faintly at the back of her hollow.
 pub view OpenDoll(batch: Batch, doll: Int) {
   live art = Artwork(batch.doll(doll))
 
   <g class="doll open paint-{batch.paint(doll)}" data-name={batch.name(doll)}>
-    <path class="wall" d={@art.outline}/>
-    <path class="hollow" d={@art.hollow}/>
+    <path class="hollow" d={@art.outline}/>
+    <g class="faded">
+      <path class="dress" d={@art.outline}/>
+      <path class="scarf" d={@art.hem + @art.scarf}/>
+      <g transform={@art.face}><Face mood={:happy} gaze={Vec {}}/></g>
+    </g>
+    <path class="wall" d={@art.outline + @art.hollow}/>
     <path class="beads" d={@art.rim}/>
   </g>
 }

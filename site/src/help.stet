@@ -6,7 +6,9 @@ import ./keys
 pub view Help(on.close) {
   <Dialog class="sheet-of-paper" aria-labelledby="help-title" on.close={on.close()}>
     <h2 id="help-title" tabindex="-1" autofocus>"How to play"</h2>
-    <p>"The molds have warped, but the dolls still have to go. Send them in as few nests as you can."</p>
+    <p>
+      "The molds have warped, but the dolls still have to go. Send them in as few nests as you can."
+    </p>
     <div class="columns">
       <ol class="wide">
         <li><b>"Drag a doll onto a larger one,"</b> " or tap one and then the other."</li>

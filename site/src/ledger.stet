@@ -5,8 +5,15 @@ import ./game { Game }
 import ./packing { Fit }
 import ./search { find_fits }
 
-// `finds` are the player's fits that the search missed, and `fewest` is the target when it was saved.
-pub data Progress { fits: List<Fit> = [], finds: List<Fit> = [], fewest: Int = 0, best_sent: Int? = none }
+// `finds` are the player's fits that the search missed, and `fewest` is the target when it was
+// saved.
+pub data Progress {
+  fits: List<Fit> = [],
+  finds: List<Fit> = [],
+  fewest: Int = 0,
+  best_sent: Int? = none,
+}
+
 pub Progress is Json
 
 pub fn Progress.note_sent(edit self, nest_count: Int) {
@@ -19,7 +26,9 @@ pub fn Progress.note_sent(edit self, nest_count: Int) {
 pub data Ledger { current: BatchNumber = 1, batches: Map<Int, Progress> = Map() }
 pub Ledger is Json
 
-pub fn Ledger.progress(self, number: BatchNumber) -> Progress { @batches.get(number) else Progress {} }
+pub fn Ledger.progress(self, number: BatchNumber) -> Progress {
+  @batches.get(number) else Progress {}
+}
 
 pub fn Ledger.resume(self, batch: Batch) -> Game {
   progress = @progress(batch.number)

@@ -8,6 +8,7 @@ small { color: #7a6547 }
 .star { color: #b87a00 }
 
 form { display: flex; flex-flow: row wrap; align-items: end; gap: 8px; margin-top: 12px }
+form button { align-self: end }
 input { width: 8rem }
 
 @media (width <= 600px) {

@@ -47,7 +47,9 @@ view OrderCard(number: BatchNumber, on.choose) {
       "{@batch.size()} dolls"
       if @progress.best_sent is some(best) {
         ", sent in {best}"
-        if best <= @progress.fewest { <span class="star" role="img" aria-label="the fewest found">" ★"</span> }
+        if best <= @progress.fewest {
+          <span class="star" role="img" aria-label="the fewest found">" ★"</span>
+        }
       }
     </small>
   </button>

@@ -43,7 +43,9 @@ pub view Prompt() {
       </button>
     }
     if hand.is_empty and workshop.is_at_target {
-      <button class="go" on.click={sheets.send_off()}><Icon name={icons.truck}/>"Send them off"</button>
+      <button class="go" on.click={sheets.send_off()}>
+        <Icon name={icons.truck}/>"Send them off"
+      </button>
     }
   </footer>
 }

@@ -1,6 +1,7 @@
-header { display: flex; align-items: center; justify-content: space-between; gap: 16px }
+header { display: flex; flex-wrap: nowrap; align-items: center; justify-content: space-between; gap: 16px }
 
 .stamp {
+  flex: none;
   width: min-content;
   padding: 5px 12px;
   border: 5px double;

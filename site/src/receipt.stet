@@ -34,6 +34,7 @@ pub view Receipt(on.close, on.show_fewest) {
       batch={workshop.batch}
       packing={workshop.packing}
       mood={if @is_best { :happy } else { :calm }}
+      has_lids={true}
     />
     <footer>
       if not @is_best { <button on.click={on.show_fewest()}>"Show me how"</button> }

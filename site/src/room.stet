@@ -18,7 +18,7 @@ fn space_in(window: (Int, Int)) -> Vec {
   (beside, around) = if width > 860 {
     (330, 170)
   } else if height > 520 {
-    (0, 250)
+    (0, 280)
   } else {
     (0, 120)
   }

@@ -28,3 +28,10 @@ small { color: #7a6547 }
 .send { grid-column: 1 / -1; min-height: 44px; font-size: 1.05rem }
 
 footer { display: flex; justify-content: space-between; font-size: 0.87rem }
+
+/* On a phone the slip is below the shelves, and its first row of tools shows without scrolling. */
+@media (width <= 860px) {
+  aside { padding: 8px 12px 20px }
+  .tools { order: -1; grid-template-columns: repeat(4, 1fr); gap: 8px 6px }
+  .tools button:not(.send) { flex-direction: column; gap: 2px; height: 50px; padding: 0; font-size: 0.75rem }
+}

@@ -41,7 +41,8 @@ view Tools() {
     </button>
     <button on.click={sheets.show(:solution)}><Icon name={icons.eye}/>"Show fewest"</button>
     <button class="send" class.primary={workshop.is_at_target} on.click={sheets.send_off()}>
-      <Icon name={icons.truck}/>"Send off {workshop.packing.nest_count().with_noun("nest", "nests")}"
+      <Icon name={icons.truck}/>
+      "Send off {workshop.packing.nest_count().with_noun("nest", "nests")}"
     </button>
   </div>
 }

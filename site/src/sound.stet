@@ -3,10 +3,10 @@ import browser
 import storage
 
 // The pitches are in hertz, and are played one after another.
-pub table Sound | pitches: List<F64> | seconds: F64 {
-  clear  | [880.0] | 0.12
-  closed | [262.0, 392.0] | 0.14
-  best   | [392.0, 523.0, 659.0, 784.0, 1047.0] | 0.5
+pub table Sound | pitches: List<F64>                   | seconds: F64 {
+  clear         | [880.0]                              | 0.12
+  closed        | [262.0, 392.0]                       | 0.14
+  best          | [392.0, 523.0, 659.0, 784.0, 1047.0] | 0.5
 }
 
 live muting = storage.slot("odd-dolls-muted", false)

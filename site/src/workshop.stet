@@ -90,4 +90,3 @@ fn save(take updated: Progress) {
   number = @batch.number
   @saved.change(it => it.batches[number] = copy updated)
 }
-
