@@ -94,18 +94,18 @@ pub const catalog: List<Order> = [
     title: "The export order",
     motto: "A round dozen, and not one of them round.",
     molds: [
-      Mold { kind: :dumpling, height: 2248, width: 2091, bend: 12, lean: 7 },
-      Mold { kind: :bean, height: 2952, width: 1328, bend: -82, lean: -18 },
-      Mold { kind: :pear, height: 2233, width: 1876, bend: -15, lean: -13 },
-      Mold { kind: :peanut, height: 2576, width: 1648, bend: 42, lean: 17 },
-      Mold { kind: :teardrop, height: 2033, width: 1423, bend: 25, lean: 4 },
-      Mold { kind: :bean, height: 2289, width: 1007, bend: 116, lean: 14 },
-      Mold { kind: :pear, height: 1620, width: 1247, bend: 17, lean: 7 },
-      Mold { kind: :teardrop, height: 1635, width: 1193, bend: 47, lean: 4 },
-      Mold { kind: :pear, height: 1609, width: 1094, bend: 44, lean: 14 },
-      Mold { kind: :pear, height: 1433, width: 802, bend: 24, lean: 17 },
-      Mold { kind: :peanut, height: 1355, width: 826, bend: 58, lean: 11 },
-      Mold { kind: :bean, height: 1657, width: 580, bend: 99, lean: 22 },
+      Mold { kind: :dumpling, height: 2444, width: 2077, bend: 15, lean: 11 },
+      Mold { kind: :bean, height: 3233, width: 1390, bend: 90, lean: 12 },
+      Mold { kind: :pear, height: 2811, width: 1771, bend: -37, lean: -14 },
+      Mold { kind: :teardrop, height: 2938, width: 1675, bend: 50, lean: 4 },
+      Mold { kind: :dumpling, height: 1782, width: 2192, bend: -7, lean: -17 },
+      Mold { kind: :teardrop, height: 2142, width: 1457, bend: 26, lean: 12 },
+      Mold { kind: :bean, height: 2377, width: 1022, bend: 79, lean: 21 },
+      Mold { kind: :bean, height: 2546, width: 865, bend: -116, lean: -7 },
+      Mold { kind: :peanut, height: 1995, width: 1037, bend: 63, lean: 18 },
+      Mold { kind: :teardrop, height: 1601, width: 1184, bend: -26, lean: -13 },
+      Mold { kind: :peanut, height: 1459, width: 875, bend: 56, lean: 6 },
+      Mold { kind: :bean, height: 1436, width: 675, bend: 94, lean: 13 },
     ],
   },
 ]
