@@ -7,8 +7,6 @@
   --font-sans: "Avenir Next", "Segoe UI", Roboto, "Helvetica Neue", Arial, sans-serif;
   --font-size: 15px;
   --radius: 10px;
-  --secondary: #f1e3c0;
-  --input: #7a6547;
 
   --wall: #17393c;
   --deep: #0e2629;
@@ -23,6 +21,12 @@
 body { background: var(--deep) }
 
 h1, h2 { font-family: var(--font-heading); letter-spacing: 0 }
+
+:is(aside, dialog) button:not(.primary, .plain, .link) {
+  background: #efdfba;
+
+  &:enabled:hover { background: #e4d0a2 }
+}
 
 dialog.sheet-of-paper { width: min(52rem, 100vw - 16px); max-width: none; background: var(--paper); color: var(--ink) }
 dialog.sheet-of-paper::backdrop { background: #071416b8 }
