@@ -8,8 +8,9 @@ import ./vector { Vec }
 // The wall starts to push on an outline from this far away.
 const cushion = 30.0
 
-// How hard the wall presses on a doll. The deepest corners count for far the most.
-fn squeeze(doll: Doll, room: DepthMap, pose: Pose) -> F64 {
+// How hard the wall presses on a doll. The deepest corners count for far the most. It stops
+// counting once it's over `limit`, since most poses are only tried to see if they beat another.
+fn squeeze(doll: Doll, room: DepthMap, pose: Pose, limit: F64 = F64.infinity()) -> F64 {
   (sine, cosine) = (F64(pose.angle).to_radians().sin(), F64(pose.angle).to_radians().cos())
   center = pose.position()
   var total = 0.0
@@ -18,6 +19,7 @@ fn squeeze(doll: Doll, room: DepthMap, pose: Pose) -> F64 {
     depth = room.at(center.x + x * cosine - y * sine, center.y + x * sine + y * cosine)
     press = max(cushion - depth, 0.0)
     total += press * press * press * press
+    if total > limit { break }
   }
 
   total
@@ -29,7 +31,7 @@ fn wriggle(doll: Doll, room: DepthMap, start: Pose, may_turn: Bool) -> Pose {
   while step >= 2 and least > 0.0 {
     before = least
     for next in neighbors(pose, step, may_turn) {
-      pressure = squeeze(doll, room, next)
+      pressure = squeeze(doll, room, next, limit: least)
       if pressure < least {
         pose = next
         least = pressure
