@@ -1,5 +1,5 @@
 import test_tabs { css, open_tab, wait }
-import ./player { open_batch }
+import ./player { open_batch, score }
 
 with test_tabs
 
@@ -32,4 +32,13 @@ test "on a phone, a new batch is all in view" {
   expect tab.bounding_box(css("main")).y == 0.0
   send = tab.bounding_box("Send off 6 nests")
   expect send.y + send.height <= 700.0
+}
+
+test "pressing things at random leaves the score, the slip and the shelves in agreement" {
+  set_time_limit(180s)
+  tab = open_tab("/")
+  tab.run_random_steps(60)
+  tab.reload()
+  expect score(tab)[0] == "{tab.count(css(".nests li"))}"
+  expect tab.count(css("#shelves .nest")) == tab.count(css(".nests li"))
 }

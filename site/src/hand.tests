@@ -19,6 +19,7 @@ test "a doll can't be closed in until she's turned clear of the wall" {
 }
 
 test "a nest can be built from the inside out, or from the outside in" {
+  set_time_limit(120s)
   tab = open_tab("/")
   if each(true, false) {
     pack(tab, "Cleo", "Bruna")
@@ -54,6 +55,7 @@ test "the keyboard turns her, slides her and puts her back" {
 }
 
 test "sliding her into the wall spoils a fit" {
+  set_time_limit(120s)
   tab = open_tab("/")
   try_in(tab, "Cleo", "Agata")
   expect not tab.is_disabled("Close her up")

@@ -1,5 +1,5 @@
 import test_tabs { css, open_tab }
-import ./player { listed_nests, pack, score }
+import ./player { listed_nests, open_batch, pack, score }
 
 with test_tabs
 
@@ -25,4 +25,19 @@ test "the fewest can be taken over, and undone in one step however often it's ta
   expect score(tab) == ["1", "1"]
   tab.click("Undo")
   expect score(tab) == ["3", "1"]
+}
+
+// The search happens to miss this pair, which only just fits.
+test "a pair that the player finds is still counted after it's unpacked and the page is reloaded" {
+  set_time_limit(180s)
+  tab = open_tab("/")
+  open_batch(tab, 7)
+  tab.click("Show fewest")
+  expect tab.has_text(css("dialog p"), "the 21 pairs")
+  tab.click("Back to the shelves")
+  pack(tab, "Yana", "Sonya")
+  tab.click("Unpack all")
+  tab.reload()
+  tab.click("Show fewest")
+  expect tab.has_text(css("dialog p"), "the 22 pairs")
 }

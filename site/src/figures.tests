@@ -1,0 +1,51 @@
+import test_tabs { BrowserTab, css, open_tab }
+import ./geometry { Point, clears }
+import ./player { open_batch }
+
+with test_tabs
+
+fn numbers_in(text: Str) -> List<Int> {
+  var spaced = copy text
+  for noise in ["translate", "rotate", "(", ")", "M", "L", "Z"] {
+    spaced = spaced.replace(noise, " ")
+  }
+
+  spaced.words().list().map(word => word.to_int() else panic("not a number"))
+}
+
+fn corners_of(path: Str) -> List<Point> {
+  numbers = numbers_in(path)
+  List.filled_by(numbers.size / 2, i => Point { x: numbers[2 * i], y: numbers[2 * i + 1] })
+}
+
+fn drawn(tab: BrowserTab, selector: Str, attribute: Str) -> Text {
+  tab.attribute(css(".crate {selector}"), attribute) else panic("it has no such attribute")
+}
+
+test "each of the target's placements is drawn clear of the wall, at the angle that it gives" {
+  set_time_limit(120s)
+  tab = open_tab("/")
+  open_batch(tab, 5)
+  tab.click("Show fewest")
+  placements = tab.texts(css(".placements li"))
+  expect placements.size == 6
+  for placement in placements {
+    sentence = placement.replace(",", "").replace("°", "")
+    [inner, "in", outer, "turned", degrees, way] = sentence.words().list() else panic("not a turn")
+    [x, y, angle] =
+      numbers_in(drawn(tab, "[data-name={outer}] + .held", "transform")) else panic("not a pose")
+    expect degrees.to_int() == if way == "right" { angle } else { 360 - angle }
+
+    // A wall's path is the outline and then the hollow.
+    guest =
+      drawn(tab, "[data-name={outer}] + .held > [data-name={inner}] > :is(.wall, .contour)", "d")
+    host = drawn(tab, "[data-name={outer}] > .wall", "d")
+    hollow = corners_of(host.cut('Z').1 else "")
+    outline = corners_of(guest.cut('Z').0).map(corner => {
+      (Vec.at(corner).turned(F64(angle)) + Vec { x: F64(x), y: F64(y) }).rounded()
+    })
+
+    expect outline.size == 96 and clears(outline, hollow)
+    expect clears(hollow, corners_of(host.cut('Z').0))
+  }
+}
