@@ -3,8 +3,6 @@
 import json { Json }
 import ./doll { Doll, Pose }
 
-part proofs/packing
-
 // A batch's dolls, from the largest to the smallest. A doll's number is her place in this list.
 pub type Dolls = Frozen<List<Doll>>
 
@@ -112,20 +110,14 @@ pub fn Packing.nests(self) -> List<List<Int>> {
   claim result.size == @nest_count()
 
   doll_count = @dolls.value.size
-  prove every fit in @fits { outermost(@fits, fit.inner) == outermost(@fits, fit.outer) }
   var nests = List<List<Int>>()
   for shell in 0..doll_count {
     invariant every doll in 0..doll_count {
       nests.count(nest => nest.has(doll)) == Int(outermost(@fits, doll) < shell)
     }
 
-    invariant every fit in @fits {
-      every nest in nests { nest.has(fit.inner) == nest.has(fit.outer) }
-    }
-
     invariant nests.size == shell - @fits.count(fit => fit.inner < shell)
 
-    proof held_once(@fits, shell)
     if not is_held(@fits, shell) { nests.push(dolls_within(@fits, shell, doll_count)) }
   }
 

@@ -20,9 +20,11 @@ pub proof fn edges_that_meet_are_not_apart(a: Edge, b: Edge, on_a: Int, on_b: In
   claim not are_apart(a, b)
 
   meeting_edge_reaches(a, b, on_a, on_b, steps)
-  meeting_edge_reaches(b, a, on_b, on_a, steps)
   meeting_edge_straddles(a, b, on_a, on_b, steps)
+
+  // The same two hold with the edges swapped.
   meeting_edge_straddles(b, a, on_b, on_a, steps)
+  meeting_edge_reaches(b, a, on_b, on_a, steps)
 }
 
 proof fn stays_between(from: Int, to: Int, step: Int, steps: Int) {
@@ -34,8 +36,6 @@ proof fn meeting_edge_reaches(a: Edge, b: Edge, on_a: Int, on_b: Int, steps: Int
   require meet_at(a, b, on_a, on_b, steps)
   claim not a.ends_before(b)
 
-  stays_between(a.from.x, a.to.x, on_a, steps)
-  stays_between(a.from.y, a.to.y, on_a, steps)
   stays_between(b.from.x, b.to.x, on_b, steps)
   stays_between(b.from.y, b.to.y, on_b, steps)
 }
@@ -48,10 +48,6 @@ proof fn meeting_edge_straddles(a: Edge, b: Edge, on_a: Int, on_b: Int, steps: I
   (dx, dy) = (a.to.x - a.from.x, a.to.y - a.from.y)
   first = dx * (b.from.y - a.from.y) - dy * (b.from.x - a.from.x)
   second = dx * (b.to.y - a.from.y) - dy * (b.to.x - a.from.x)
-  across = between(b.from.x, b.to.x, on_b, steps) - a.from.x * steps
-  down = between(b.from.y, b.to.y, on_b, steps) - a.from.y * steps
-  prove across == dx * on_a and down == dy * on_a
-  prove between(first, second, on_b, steps) == dx * down - dy * across
   prove between(first, second, on_b, steps) == 0
   stays_between(first, second, on_b, steps)
 }
