@@ -89,5 +89,6 @@ fn shine(mold: Mold) -> List<Vec> {
 fn motif(mold: Mold, level: F64, radius: F64) -> Text {
   at = mold.warp(0.0, level)
   tilt = (mold.warp(0.0, level - 0.01) - at).bearing()
-  "translate({at.x.to_fixed(0)} {at.y.to_fixed(0)}) rotate({tilt.to_fixed(1)}) scale({(radius / 100.0).to_fixed(2)})"
+  (x, y, scale) = (at.x.to_fixed(0), at.y.to_fixed(0), (radius / 100.0).to_fixed(2))
+  "translate({x} {y}) rotate({tilt.to_fixed(1)}) scale({scale})"
 }

@@ -19,11 +19,13 @@ pub view Help(on.close) {
         </li>
         <li>
           <b>"Close her up."</b>
-          " A doll holds just one other directly, so whoever is added to a nest goes in its innermost doll."
+          " A doll holds just one other directly, "
+          "so whoever is added to a nest goes in its innermost doll."
         </li>
         <li>
           <b>"Mind who's left over."</b>
-          " A roomy doll may be someone else's only home. To take a doll out, press her name on the packing slip."
+          " A roomy doll may be someone else's only home. "
+          "To take a doll out, press her name on the packing slip."
         </li>
       </ol>
       <div>

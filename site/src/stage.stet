@@ -4,10 +4,10 @@ import ./figures { Mood, Nest, transform_of }
 import ./hand
 import ./packing { Fit }
 import ./pointer
+import ./room
 import ./shelves { Shelves, board_thickness }
 import ./vector { Vec }
 import ./workshop
-import ./room
 
 // A pointer that is down. It's a tap until it has moved a few pixels.
 data Press { id: Int, start: Vec }
@@ -36,6 +36,8 @@ fn pull(event: PointerEvent) {
   spot = spot_of(event)
   @pointer_spot = spot
   held = @press else return
+
+  // A drag that was ended by Escape mustn't start again at the next move.
   is_dragging = if @was_dragged {
     hand.carried is not none
   } else {
@@ -128,8 +130,7 @@ view StandingNest(nest: [Int]) {
       aria-pressed={hand.chosen == @shell}
       class.hinted={nest.any(doll => hand.hinted.has(doll))}
       class.away={hand.carried?.doll == @shell}
-      // These two keep the pointer with the nest, so that its click comes here and not to the
-      // <svg>.
+      // These two keep the pointer with the nest, or the <svg> would get its click.
       on.pointerdown={}
       on.pointermove={}
       on.click={tap(event, @shell)}
