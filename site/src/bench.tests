@@ -1,5 +1,5 @@
 import test_tabs { css, open_tab, wait }
-import ./player { angle, score, try_in }
+import ./player { angle, pack, score, try_in }
 
 with test_tabs
 
@@ -48,4 +48,13 @@ test "a second finger is ignored, and an interrupted touch lets go of the ring" 
   tab.finger_down(dial, 0.0, -114.0)
   tab.finger_move(dial, 114.0, 0.0)
   expect angle(tab) == "180"
+}
+
+test "the bench shows the hollow that's really being tried, and the shelf counts a nest's contents" {
+  tab = open_tab("/")
+  pack(tab, "Bruna", "Agata")
+  expect tab.texts(css("#shelves .label")) == ["Agata +1", "Cleo"]
+  try_in(tab, "Cleo", "Agata")
+  expect tab.attribute(css("#bench .open"), "data-name") == "Bruna"
+  expect tab.attribute(css("#bench .guest .doll"), "data-name") == "Cleo"
 }
