@@ -1,5 +1,5 @@
 // The player's nests, together with the target that they're compared with.
-import ./packing { Dolls, Fit, Packing }
+import ./packing { Dolls, Fit, Packing, is_legal }
 import ./target { Target, nothing_beats_the_target }
 
 pub type Game { pub readonly packing: Packing, pub readonly target: Target }
@@ -9,6 +9,11 @@ pub type Game { pub readonly packing: Packing, pub readonly target: Target }
 
 // Any of the known fits that aren't real are left out, since some come from a saved game.
 pub fn Game.new(dolls: Dolls, known: [Fit]) -> Game {
+  claim identical(result.packing.dolls, dolls) and result.packing.fits.is_empty()
+
+  // No real fit that was found is left out of the target.
+  claim result.target.known == known.filter(fit => fit.is_real(dolls.value))
+
   Game {
     packing: Packing(dolls),
     target: Target(dolls, known.filter(fit => fit.is_real(dolls.value))),
@@ -17,8 +22,21 @@ pub fn Game.new(dolls: Dolls, known: [Fit]) -> Game {
 
 // Returns false if the rules don't allow it.
 pub fn Game.put(edit self, fit: Fit) -> Bool {
+  spec is_free = every made in old @packing.fits {
+    made.inner != fit.inner and made.outer != fit.outer
+  }
+
+  spec is_find = result and not (old @target).knows(fit.inner, fit.outer)
+
+  // A free doll who fits an empty hollow is never refused, and any other is.
+  claim result == (is_free and fit.is_real(@packing.dolls.value))
   claim @packing.fits == if result { old @packing.fits + [fit] } else { old @packing.fits }
   claim every known in old @target.known { @target.knows(known.inner, known.outer) }
+
+  // The target only changes for a pair that's new.
+  claim if is_find { @target.known == old @target.known + [fit] }
+  claim if not is_find { identical(@target, old @target) }
+  claim identical(@packing.dolls, old @packing.dolls)
 
   if not @packing.put(fit) { return false }
   if not @target.knows(fit.inner, fit.outer) {
@@ -28,10 +46,25 @@ pub fn Game.put(edit self, fit: Fit) -> Bool {
   true
 }
 
-pub fn Game.take_out(edit self, doll: Int) { @packing.take_out(doll) }
+pub fn Game.take_out(edit self, doll: Int) {
+  // Any doll can come out, and nobody else moves.
+  claim @packing.fits == (old @packing.fits).filter(fit => fit.inner != doll)
+  claim identical(@target, old @target)
+
+  @packing.take_out(doll)
+}
 
 // Empties every doll and then makes these fits. What has been found stays found.
 pub fn Game.repack(edit self, fits: [Fit]) {
+  // Undo, "Unpack all" and "Pack them this way" give exactly the nests that were asked for.
+  claim if is_legal(fits, @packing.dolls.value) { @packing.fits == fits }
+
+  // Whatever it's given, no doll is left in another unless that was asked for.
+  claim every made in @packing.fits { fits.has(made) }
+  claim every known in old @target.known { @target.known.has(known) }
+  claim every known in @target.known { (old @target.known).has(known) or fits.has(known) }
+  claim identical(@packing.dolls, old @packing.dolls)
+
   @packing = Packing(@packing.dolls)
   for fit in fits { _ = @put(fit) }
 }
@@ -40,6 +73,7 @@ pub fn Game.repack(edit self, fits: [Fit]) {
 pub fn Game.spare_nests(self) -> Int {
   // The page never calls a number the fewest while the player has fewer.
   claim result >= 0
+  claim result == @packing.nest_count() - @target.nest_count()
 
   proof nothing_beats_the_target(@target, @packing)
   @packing.nest_count() - @target.nest_count()

@@ -16,3 +16,17 @@ test "a fit that isn't real is never counted" {
   expect not game.put(sideways)
   expect game.target.known.is_empty() and game.target.nest_count() == 2
 }
+
+test "in the largest batch, each pair counts, goes in and comes out again" {
+  dolls = dumplings(12)
+  for inner in 1..12 {
+    for outer in 0..inner {
+      fit = upright(inner, outer)
+      var game = Game(dolls, [fit])
+      expect game.target.packing.fits == [fit]
+      expect game.put(fit) and game.spare_nests() == 0
+      game.take_out(inner)
+      expect game.packing.fits.is_empty() and game.spare_nests() == 1
+    }
+  }
+}

@@ -12,6 +12,10 @@ pub Fit is Json
 
 // A doll only goes in one with a lower number, so none can end up inside herself.
 pub fn Fit.is_real(self, dolls: [Doll]) -> Bool {
+  // The claims below all lean on this, so it may ask for no more and no less.
+  spec is_pair = 0 <= @outer and @outer < @inner and @inner < dolls.size
+  claim result == (is_pair and dolls[@inner].fits_in(dolls[@outer], @pose))
+
   0 <= @outer < @inner < dolls.size and dolls[@inner].fits_in(dolls[@outer], @pose)
 }
 
@@ -24,6 +28,11 @@ pub spec fn has_no_rivals(fits: [Fit]) -> Bool {
       fits[earlier].inner != fits[later].inner and fits[earlier].outer != fits[later].outer
     }
   }
+}
+
+// Whether these fits can all be made together.
+pub spec fn is_legal(fits: [Fit], dolls: [Doll]) -> Bool {
+  has_no_rivals(fits) and every fit in fits { fit.is_real(dolls) }
 }
 
 pub type Packing { pub readonly dolls: Dolls, pub readonly fits: List<Fit> }

@@ -5,8 +5,9 @@ import ./packing { Dolls, Fit }
 
 // Each of these fits upright in the middle of every one before her.
 pub fn dumplings(count: Int) -> Dolls {
+  extra = max(count - 8, 0)
   Frozen.of(List.filled_by(count, i => {
-    Doll(Mold { kind: :dumpling, height: 3000 - 300 * i, width: 2200 - 250 * i })
+    Doll(Mold { kind: :dumpling, height: 3000 + 300 * (extra - i), width: 2200 + 250 * (extra - i) })
   }))
 }
 

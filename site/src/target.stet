@@ -27,9 +27,16 @@ pub fn Target.new(dolls: Dolls, known: [Fit]) -> Target {
   Target { known, packing, bottleneck }
 }
 
-pub fn Target.nest_count(self) -> Int { @packing.nest_count() }
+pub fn Target.nest_count(self) -> Int {
+  // The number is that of the placements which can be shown.
+  claim result == @packing.nest_count()
+
+  @packing.nest_count()
+}
 
 pub fn Target.knows(self, inner: Int, outer: Int) -> Bool {
+  claim result == any fit in @known { fit.inner == inner and fit.outer == outer }
+
   @known.any(fit => fit.inner == inner and fit.outer == outer)
 }
 
