@@ -1,5 +1,5 @@
 // Chooses as many fits as can be made together. Each one saves a nest, so this is a maximum
-// matching of dolls to hollows. It isn't proved, since target.stet checks its answer.
+// matching of dolls to hollows. That it's the most isn't proved, since target.stet checks that.
 import ./packing { Fit }
 
 // Some dolls and some hollows, such that every fit uses at least one of them. Each can only be
@@ -13,6 +13,8 @@ pub fn Bottleneck.catches(self, fit: Fit) -> Bool {
 }
 
 pub fn most_fits(known: [Fit]) -> List<Fit> {
+  claim every fit in result { known.has(fit) }
+
   var by_hollow = Map<Int, Fit>()
   for doll in Set.of(known.map(fit => fit.inner)) {
     var tried = List<Int>()
@@ -29,6 +31,9 @@ fn find_room(
   edit by_hollow: Map<Int, Fit>,
   edit tried: List<Int>,
 ) -> Bool {
+  proved require every _, fit in by_hollow { known.has(fit) }
+  claim every _, fit in by_hollow { known.has(fit) }
+
   for fit in known {
     if fit.inner != doll or tried.has(fit.outer) { continue }
     tried.push(fit.outer)
@@ -47,6 +52,8 @@ fn find_room(
 // By König's theorem, a largest choice of fits has a bottleneck of the same size. It's made of the
 // hollows that the dolls who were left out compete for, and the dolls in the other hollows.
 pub fn bottleneck_of(known: [Fit], chosen: [Fit]) -> Bottleneck {
+  proved require every fit in chosen { known.has(fit) }
+
   var by_hollow = Map.of(chosen, fit => (fit.outer, fit)), hollows = List<Int>()
   for fit in known {
     if not chosen.any(made => made.inner == fit.inner) {

@@ -50,6 +50,7 @@ pub fn Packing.new(dolls: Dolls) -> Packing {
 // Makes each of these fits that the rules allow, in order.
 pub fn Packing.of(dolls: Dolls, fits: [Fit]) -> Packing {
   claim identical(result.dolls, dolls)
+  claim every made in result.fits { fits.has(made) }
 
   var packing = Packing(dolls)
   for fit in fits { _ = packing.put(fit) }

@@ -7,7 +7,11 @@ import ./packing { Dolls, Fit }
 pub fn dumplings(count: Int) -> Dolls {
   extra = max(count - 8, 0)
   Frozen.of(List.filled_by(count, i => {
-    Doll(Mold { kind: :dumpling, height: 3000 + 300 * (extra - i), width: 2200 + 250 * (extra - i) })
+    Doll(Mold {
+      kind: :dumpling,
+      height: 3000 + 300 * (extra - i),
+      width: 2200 + 250 * (extra - i),
+    })
   }))
 }
 

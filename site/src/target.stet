@@ -10,12 +10,15 @@ pub type Target {
   pub readonly packing: Packing,
   bottleneck: Bottleneck,
 }
+  // Every pair that's known comes with a pose that can be shown, and the target uses no others.
+  claim every fit in @known { fit.is_real(@packing.dolls.value) }
+  claim every fit in @packing.fits { @known.has(fit) }
   // These two show that nothing does better, as nothing_beats_the_target proves.
   claim every fit in @known { @bottleneck.catches(fit) }
   claim @bottleneck.size() == @packing.fits.size
 
-// The known fits have to be real ones.
 pub fn Target.new(dolls: Dolls, known: [Fit]) -> Target {
+  proved require every fit in known { fit.is_real(dolls.value) }
   claim result.known == known and identical(result.packing.dolls, dolls)
 
   packing = Packing.of(dolls, most_fits(known))
