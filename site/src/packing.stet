@@ -3,6 +3,8 @@
 import json { Json }
 import ./doll { Doll, Pose }
 
+part proofs/packing
+
 // A batch's dolls, from the largest to the smallest. A doll's number is her place in this list.
 pub type Dolls = Frozen<List<Doll>>
 
@@ -77,10 +79,21 @@ pub fn Packing.take_out(edit self, doll: Int) {
   @fits.retain(fit => fit.inner != doll)
 }
 
-pub fn Packing.fit_inside(self, doll: Int) -> Fit? { @fits.first_where(fit => fit.outer == doll) }
+// The drawings follow this from a doll to the one she holds.
+pub fn Packing.fit_inside(self, doll: Int) -> Fit? {
+  claim every fit in @fits { (result == fit) == (fit.outer == doll) }
+  claim if result is some(fit) { @fits.has(fit) }
+
+  @fits.first_where(fit => fit.outer == doll)
+}
 
 // The doll in this one's nest who's still empty.
 pub fn Packing.innermost(self, doll: Int) -> Int {
+  claim every fit in @fits { fit.outer != result }
+  claim if doll >= 0 {
+    result >= doll and outermost(@fits, result) == outermost(@fits, doll)
+  }
+
   fit = @fit_inside(doll) else return doll
   @innermost(fit.inner)
 }
@@ -98,13 +111,39 @@ fn outermost(fits: [Fit], doll: Int) -> Int {
   outermost(fits, around.outer)
 }
 
+spec fn is_ascending(dolls: [Int]) -> Bool {
+  every later in 0..dolls.size {
+    every earlier in 0..later { dolls[earlier] < dolls[later] }
+  }
+}
+
+spec fn holds(fits: [Fit], outer: Int, inner: Int) -> Bool {
+  any fit in fits { fit.outer == outer and fit.inner == inner }
+}
+
+// Nobody holds the first doll, and each of the others is directly inside the one before her.
+spec fn is_outside_in(nest: [Int], fits: [Fit]) -> Bool {
+  nest.size > 0
+    and (every fit in fits { fit.inner != nest[0] })
+    and every depth in 1..nest.size { holds(fits, nest[depth - 1], nest[depth]) }
+}
+
 fn dolls_within(fits: [Fit], shell: Int, doll_count: Size) -> List<Int> {
   require every fit in fits { 0 <= fit.outer < fit.inner }
+  proved require has_no_rivals(fits) and 0 <= shell < doll_count and not is_held(fits, shell)
   claim every doll in 0..doll_count { result.has(doll) == (outermost(fits, doll) == shell) }
+  claim every doll in result { 0 <= doll < doll_count }
+  claim is_ascending(result) and is_outside_in(result, fits)
 
   var found = List<Int>()
   for doll in 0..doll_count {
     if outermost(fits, doll) == shell { found.push(doll) }
+  }
+
+  prove found.has(shell)
+  prove found[0] == shell
+  prove every depth in 1..found.size { holds(fits, found[depth - 1], found[depth]) } by {
+    holds_the_next(fits, found, depth)
   }
 
   found
@@ -115,6 +154,11 @@ pub fn Packing.nests(self) -> List<List<Int>> {
   claim every doll in 0..@dolls.value.size { result.count(nest => nest.has(doll)) == 1 }
   claim every fit in @fits {
     every nest in result { nest.has(fit.inner) == nest.has(fit.outer) }
+  }
+
+  claim every nest in result { is_ascending(nest) and is_outside_in(nest, @fits) }
+  claim every nest in result {
+    every doll in nest { 0 <= doll < @dolls.value.size }
   }
 
   claim result.size == @nest_count()
