@@ -1,6 +1,7 @@
 // Decides whether an outline clears a wall. Everything here is in whole numbers, so no rounding
 // can let a doll through.
 part proofs/geometry
+part proofs/inside
 
 // This is hundreds of times the largest doll, and small enough that no product below overflows.
 pub type Coordinate = Int where -10_000_000 <= it <= 10_000_000
@@ -13,6 +14,7 @@ pub data Edge { from: Point, to: Point }
 // The side that leaves a corner. The last one closes the polygon.
 pub fn edge_of(polygon: [Point], corner: Int) -> Edge {
   require 0 <= corner < polygon.size
+  claim result.from == polygon[corner] and result.to == polygon[(corner + 1) % polygon.size]
 
   next = if corner + 1 == polygon.size { 0 } else { corner + 1 }
   Edge { from: polygon[corner], to: polygon[next] }
@@ -39,14 +41,42 @@ pub fn are_apart(a: Edge, b: Edge) -> Bool {
 }
 
 fn Edge.passes_right_of(self, point: Point) -> Bool {
+  claim result == crosses_ray(self, point)
+
   if @from.y <= point.y < @to.y { return @side_of(point) > 0 }
   @to.y <= point.y < @from.y and @side_of(point) < 0
 }
 
+// The value that's `step / steps` of the way from one number to another, multiplied by `steps`.
+spec fn between(from: Int, to: Int, step: Int, steps: Int) -> Int {
+  from * (steps - step) + to * step
+}
+
+// Whether an edge reaches a point's level somewhere to its right. Its lower end doesn't count, so
+// that a corner which the wall passes through is counted once.
+spec fn crosses_ray(edge: Edge, point: Point) -> Bool {
+  (top, bottom) = if edge.from.y < edge.to.y { (edge.from, edge.to) } else { (edge.to, edge.from) }
+  (step, steps) = (point.y - top.y, bottom.y - top.y)
+  0 <= step < steps and between(top.x, bottom.x, step, steps) > point.x * steps
+}
+
+// How many of a polygon's first sides cross the ray.
+spec fn crossings(point: Point, polygon: [Point], sides: Int) -> Int {
+  claim result >= 0
+  decreases sides
+
+  if not (0 < sides <= polygon.size) { return 0 }
+  crossings(point, polygon, sides - 1) + Int(crosses_ray(edge_of(polygon, sides - 1), point))
+}
+
 // A ray from a point inside a polygon crosses it an odd number of times.
 pub fn is_inside(point: Point, polygon: [Point]) -> Bool {
+  claim result == (crossings(point, polygon, polygon.size) % 2 == 1)
+
   var is_odd = false
   for corner in 0..polygon.size {
+    invariant is_odd == (crossings(point, polygon, corner) % 2 == 1)
+
     if edge_of(polygon, corner).passes_right_of(point) { is_odd = not is_odd }
   }
 

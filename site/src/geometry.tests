@@ -1,3 +1,5 @@
+import ./vector { Vec }
+
 fn polygon(corners: [(Int, Int)]) -> List<Point> { corners.map(((x, y)) => Point { x, y }) }
 
 fn box(left: Int, top: Int, right: Int, bottom: Int) -> List<Point> {
@@ -46,4 +48,33 @@ test "boxes clear just when their sides say so" (left: i8, top: i8, width: u8, h
   room = box(-90, -70, 100, 120)
   expect clears(box(left, top, right, bottom), room) == is_within
   expect clears(box(left, top, right, bottom), room.reversed()) == is_within
+}
+
+// How often the wall goes round a point, found by adding up angles and not by following a ray.
+fn windings(point: Point, wall: [Point]) -> Int {
+  bearings = wall.map(corner => (Vec.at(corner) - Vec.at(point)).bearing())
+  var total = 0.0, last = bearings[wall.size - 1]
+  for bearing in bearings {
+    turn = bearing - last
+    total += turn - 360.0 * (turn / 360.0).round()
+    last = bearing
+  }
+
+  (total / 360.0).round().to_int_clamped()
+}
+
+// On a grid this small, walls often cross themselves, double back and run level with the point.
+type Line = Int where 0 <= it <= 6
+type Corners = List<(Line, Line)> where it.size > 0
+
+test "a point is inside any wall that goes round it an odd number of times" (corners: Corners) {
+  wall = corners.map(((x, y)) => Point { x, y })
+  for x in -1..=7 {
+    for y in -1..=7 {
+      point = Point { x, y }
+      dot = Edge { from: point, to: point }
+      is_off_wall = List.filled_by(wall.size, i => edge_of(wall, i)).all(it => are_apart(dot, it))
+      expect dot.stays_within(wall) == (is_off_wall and windings(point, wall) % 2 != 0)
+    }
+  }
 }

@@ -1,10 +1,5 @@
 part of geometry
 
-// The value that's `step / steps` of the way from one number to another, multiplied by `steps`.
-spec fn between(from: Int, to: Int, step: Int, steps: Int) -> Int {
-  from * (steps - step) + to * step
-}
-
 // Whether going `on_a / steps` of the way along a, and `on_b / steps` along b, reaches one point.
 spec fn meet_at(a: Edge, b: Edge, on_a: Int, on_b: Int, steps: Int) -> Bool {
   steps > 0
