@@ -18,6 +18,11 @@ pub type BatchNumber = Int where 1 <= it <= last_batch, "Choose a batch from 1 t
 pub data Batch { number: BatchNumber, title: Text, motto: Text, dolls: Dolls }
 
 pub fn Batch.new(number: BatchNumber) -> Batch {
+  // A doll only goes in one with a lower number, so this lets her be tried in every larger one.
+  claim every later, doll in result.dolls.value {
+    every earlier in 0..later { result.dolls.value[earlier].area() >= doll.area() }
+  }
+
   order = if number <= catalog.size { catalog[number - 1] } else { fresh_order(number) }
   dolls = order.molds.map(Doll.new).sorted_by(doll => -doll.area())
   Batch { number, title: order.title, motto: order.motto, dolls: Frozen.of(dolls) }

@@ -27,6 +27,14 @@ test "a turned corner is within a unit of where it's drawn" (x: i16, y: i16, ang
   expect (Vec.at(Pose { angle }.move(corner)) - drawn).length() < 1.0
 }
 
+test "each angle turns her by just that many degrees" {
+  above = Point { x: 0, y: -10_000 }
+  for angle in 0..360 {
+    drawn = Vec.toward(F64(angle)) * 10_000.0
+    expect (Vec.at(Pose { angle }.move(above)) - drawn).length() < 1.0
+  }
+}
+
 test "every kind of doll has a whole wall of even thickness" {
   mold = Mold { kind: each(Kind.all), height: 2000, width: 1100, bend: each(-70, 0, 40), lean: 25 }
   doll = Doll(mold)

@@ -32,6 +32,9 @@ pub fn Fitting.covers(self, spot: Vec) -> Bool {
 
 // The parts of her outline that touch the wall or are beyond it.
 pub fn Fitting.scrapes(self) -> List<Edge> {
+  // She's never refused with no red to show why, and never let in while there is some.
+  claim if 0 <= @fit.outer < @fit.inner < @dolls.value.size { result.is_empty() == @is_clear() }
+
   outline = @inner().outline_at(@fit.pose)
   edges = List.filled_by(outline.size, corner => edge_of(outline, corner))
   edges.filter(edge => not edge.stays_within(@outer().hollow))
