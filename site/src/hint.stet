@@ -7,6 +7,13 @@ pub type Hint = put(Fit) | take_out(Fit)
 
 // There's none once the target has been met.
 pub fn hint_for(game: Game) -> Hint? {
+  // A hint is always a move that the rules allow.
+  claim if result is some(:take_out(fit)) { game.packing.fits.has(fit) }
+  claim if result is some(:put(fit)) {
+    fit.is_real(game.packing.dolls.value)
+      and every made in game.packing.fits { made.inner != fit.inner and made.outer != fit.outer }
+  }
+
   made = game.packing.fits
   if way_to_finish(game, made) is some(rest) { return :put(try rest.first()) }
 

@@ -13,6 +13,14 @@ test "a hint blames the fit that strands a doll, and not the latest one" {
   expect hint_for(game) == Hint.take_out(upright(2, 0))
 }
 
+test "when no single doll is to blame, a hint takes out one whom the target has elsewhere" {
+  first_trap: List<Fit> = [upright(2, 0), upright(2, 1), upright(3, 0)]
+  second_trap: List<Fit> = [upright(6, 4), upright(6, 5), upright(7, 4)]
+  var game = Game(dumplings(9), first_trap + second_trap + [upright(8, 7)])
+  game.repack([upright(2, 0), upright(6, 4), upright(8, 7)])
+  expect game.spare_nests() == 2 and hint_for(game) == Hint.take_out(upright(6, 4))
+}
+
 type Number = Int where 0 <= it < 7
 
 fn fits_of(pairs: [(Number, Number)]) -> List<Fit> {

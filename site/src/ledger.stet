@@ -2,7 +2,7 @@
 import json { Json }
 import ./batch { Batch, BatchNumber }
 import ./game { Game }
-import ./packing { Fit }
+import ./packing { Fit, is_legal }
 import ./search { find_fits }
 
 // `finds` are the player's fits that the search missed, and `fewest` is the target when it was
@@ -20,6 +20,10 @@ pub fn Progress.note_sent(edit self, nest_count: Int) {
   // Sending a batch again never loses a better score.
   claim @best_sent is some(best) and best <= nest_count and best <= (old @best_sent else nest_count)
 
+  // The best is a score that was really sent.
+  claim @best_sent == nest_count or @best_sent == old @best_sent
+  claim identical(self, Progress { ..old self, best_sent: @best_sent })
+
   @best_sent = min(nest_count, @best_sent else nest_count)
 }
 
@@ -27,10 +31,26 @@ pub data Ledger { current: BatchNumber = 1, batches: Map<Int, Progress> = Map() 
 pub Ledger is Json
 
 pub fn Ledger.progress(self, number: BatchNumber) -> Progress {
+  claim if @batches.get(number) is some(saved) { result == saved }
+
   @batches.get(number) else Progress {}
 }
 
 pub fn Ledger.resume(self, batch: Batch) -> Game {
+  spec saved = @progress(batch.number)
+  spec dolls = batch.dolls.value
+
+  claim identical(result.packing.dolls, batch.dolls)
+
+  // Nests that keep the rules come back exactly as they were saved.
+  claim if is_legal(saved.fits, dolls) { result.packing.fits == saved.fits }
+
+  // The target counts all that the search finds, and all that the player has found.
+  claim every fit in find_fits(dolls) { result.target.known.has(fit) }
+  claim every fit in saved.finds {
+    if fit.is_real(dolls) { result.target.known.has(fit) }
+  }
+
   progress = @progress(batch.number)
   var game = Game(batch.dolls, find_fits(batch.dolls.value) + progress.finds)
   game.repack(progress.fits)

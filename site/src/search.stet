@@ -60,6 +60,8 @@ pub fn slide(doll: Doll, room: DepthMap, pose: Pose) -> Pose { wriggle(doll, roo
 
 // `room` is the outer doll's. Upright poses are tried first, since they look best.
 pub fn way_in(inner: Doll, outer: Doll, room: DepthMap) -> Pose? {
+  claim if result is some(pose) { inner.fits_in(outer, pose) }
+
   for attempt in 0..18 {
     degrees = (attempt + 1) / 2 * if attempt % 2 == 0 { -20 } else { 20 }
     pose = wriggle(inner, room, Pose(Vec {}, degrees), true)
@@ -71,6 +73,8 @@ pub fn way_in(inner: Doll, outer: Doll, room: DepthMap) -> Pose? {
 
 // One fit for each pair of dolls that has been found to have any.
 pub fn find_fits(dolls: [Doll]) -> List<Fit> {
+  claim every fit in result { fit.is_real(dolls) }
+
   var fits = List<Fit>()
   for outer in 0..dolls.size - 1 {
     room = DepthMap(dolls[outer].hollow)
