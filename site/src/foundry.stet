@@ -1,5 +1,8 @@
 // Makes up batches. It builds a few nests from the outside in, so that a good packing exists, and
 // tries to lay a trap in each layer.
+//
+// A seed has to give the same molds for good, since saved nests depend on them. They would change
+// with any number here, and also with any change to what the search finds.
 import random { Rng }
 import ./depth_map { DepthMap }
 import ./doll { Doll }

@@ -1,5 +1,6 @@
 // Feels for ways into a hollow. This only proposes poses, and Doll.fits_in decides. It can miss a
 // fit, which is why the target is the fewest nests under the fits that have been found.
+// The foundry sizes its dolls with way_in, so a change to that gives other batches.
 import ./depth_map { DepthMap }
 import ./doll { Doll, Pose }
 import ./packing { Fit }

@@ -72,3 +72,28 @@ test "saved fits that break the rules are dropped" {
   tab.reload()
   expect score(tab) == ["3", "1"]
 }
+
+// This is as the first version saved it, so it mustn't be brought up to date. It also shows that
+// the page's JavaScript casts dolls that these tight poses still fit.
+const saved_batch_10 = concat([
+  `{"current":10,"batches":[[10,{"fits":[`,
+  `{"inner":4,"outer":0,"pose":{"x":0,"y":66,"angle":172}},`,
+  `{"inner":5,"outer":1,"pose":{"x":0,"y":0,"angle":0}},`,
+  `{"inner":6,"outer":3,"pose":{"x":-4,"y":198,"angle":354}},`,
+  `{"inner":7,"outer":2,"pose":{"x":0,"y":256,"angle":16}},`,
+  `{"inner":8,"outer":7,"pose":{"x":10,"y":150,"angle":5}},`,
+  `{"inner":9,"outer":5,"pose":{"x":-64,"y":64,"angle":300}},`,
+  `{"inner":10,"outer":6,"pose":{"x":0,"y":64,"angle":350}},`,
+  `{"inner":11,"outer":4,"pose":{"x":8,"y":-90,"angle":1}}`,
+  `],"finds":[],"fewest":4,"best_sent":4}]]}`,
+]).utf8_lossy()
+
+test "nests that were saved in a cast batch are still there" {
+  set_time_limit(120s)
+  tab = open_tab("/")
+  tab.store(:local, "odd-dolls", saved_batch_10)
+  tab.reload()
+  expect listed_nests(tab)
+    == ["Nadia Rosa Zoya", "Olga Sonya Wanda", "Petra Ulla Vera", "Queenie Tilda Yana"]
+  expect score(tab) == ["4", "4"]
+}
