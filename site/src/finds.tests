@@ -1,7 +1,11 @@
 // What happens to a fit that the search missed. In batch 817 Rosa goes upright into Olga, which
 // brings the fewest found from 4 nests down to 3.
+import json
 import test_tabs { BrowserTab, css, open_tab }
-import ./player { advice, open_batch, pack, score }
+import ./doll { Pose }
+import ./ledger { Ledger, Progress }
+import ./packing { Fit }
+import ./player { advice, listed_nests, open_batch, pack, score }
 
 with test_tabs
 
@@ -33,4 +37,37 @@ test "a find lowers the target for good, and the page says so and shows the new 
   expect tab.texts(css(".placements li")).has("Rosa in Olga, upright")
   tab.click("Pack them this way")
   expect score(tab) == ["3", "3"]
+}
+
+const rosa_in_olga = Fit { inner: 5, outer: 2, pose: Pose { x: 26, y: -30 } }
+
+// Another tab has put Rosa in Olga, sent the batch off in 4 nests, and unpacked it again.
+fn saved_elsewhere() -> Text {
+  var ledger = Ledger { current: 817 }
+  ledger.batches[817] = Progress { finds: [rosa_in_olga], fewest: 3, best_sent: 4 }
+  json.encode(ledger)
+}
+
+test "another tab's find counts here, even if its nests are the same as these" {
+  set_time_limit(180s)
+  tab = open_batch_817()
+  tab.store(:local, "odd-dolls", saved_elsewhere())
+  expect score(tab) == ["9", "3"]
+}
+
+test "a tab that slept through another's find and score doesn't erase them" {
+  set_time_limit(180s)
+  tab = open_batch_817()
+  tab.store(:local, "odd-dolls", saved_elsewhere(), is_heard: false)
+  if each(true, false) {
+    pack(tab, "Ulla", "Mila")
+    expect listed_nests(tab)[0] == "Mila Ulla" and score(tab) == ["8", "3"]
+    expect not advice(tab).starts_with("Nobody knew")
+  } else {
+    tab.click("Send off 9 nests")
+    expect tab.texts(css("dialog p")) == ["They could have gone in 3 nests, which is 6 fewer."]
+  }
+
+  kept = json.decode<Ledger>(tab.stored(:local, "odd-dolls") else "").progress(817)
+  expect kept.finds == [rosa_in_olga] and kept.fewest == 3 and kept.best_sent == 4
 }

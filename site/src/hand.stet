@@ -92,11 +92,11 @@ pub fn settle() { adjust(it => it.settle()) }
 
 pub fn close_up() {
   fit = @on_bench?.fit else return
-  fewest = workshop.target.nest_count()
-  if not workshop.put(fit) { return }
+  outcome = workshop.put(fit)
+  if outcome == :refused { return }
   sound.play(if workshop.is_at_target { :best } else { :closed })
   (inner, outer) = names(fit)
-  if workshop.target.nest_count() < fewest {
+  if outcome == :lowered_target {
     @remark = "Nobody knew that {inner} fits in {outer}! You've lowered the fewest found."
   } else if not workshop.is_at_target {
     @remark = "{inner} is snug inside {outer}. Who's next?"

@@ -35,25 +35,37 @@ fn resume() {
 }
 
 fn follow_other_tab() {
-  if progress(@batch.number).fits != @packing.fits { resume() }
+  theirs = progress(@batch.number)
+  has_new_find = theirs.finds.any(fit => not @target.knows(fit.inner, fit.outer))
+  if has_new_find or theirs.fits != @packing.fits { resume() }
 }
 
-pub fn put(fit: Fit) -> Bool {
+// A tab that was frozen may have missed another's saves. So every change begins with this, or it
+// would be made to old nests, and saved over the other's finds and scores.
+fn catch_up() { @saved.read_again() }
+
+pub type Outcome = refused | closed | lowered_target
+
+pub fn put(fit: Fit) -> Outcome {
+  catch_up()
   before = copy @packing.fits
+  fewest = @target.nest_count()
   is_find = not @target.knows(fit.inner, fit.outer)
-  if not @play.put(fit) { return false }
+  if not @play.put(fit) { return :refused }
   @history.record(before)
   finish_change(find: if is_find { fit } else { none })
-  true
+  if @target.nest_count() < fewest { :lowered_target } else { :closed }
 }
 
 pub fn take_out(doll: Int) {
+  catch_up()
   @history.record(@packing.fits)
   @play.take_out(doll)
   finish_change()
 }
 
 pub fn repack(take fits: List<Fit>) {
+  catch_up()
   if fits == @packing.fits { return }
   @history.record(@packing.fits)
   @play.repack(fits)
@@ -61,6 +73,7 @@ pub fn repack(take fits: List<Fit>) {
 }
 
 pub fn step_back() {
+  catch_up()
   var fits = copy @packing.fits
   if not @history.undo(edit fits) { return }
   @play.repack(fits)
@@ -77,6 +90,7 @@ fn finish_change(find: Fit? = none) {
 }
 
 pub fn send_off() {
+  catch_up()
   var updated = progress_now()
   updated.note_sent(@packing.nest_count())
   save(updated)

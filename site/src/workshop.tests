@@ -1,6 +1,6 @@
 import json
 import test_tabs { css, open_tab }
-import ./player { advice, listed_nests, open_batch, pack, pick, score, try_in }
+import ./player { advice, listed_nests, open_batch, pack, pick, score, try_in, turn_until_clear }
 import ./samples { upright }
 
 with test_tabs
@@ -57,6 +57,28 @@ test "two tabs that want the same hollow can't both fill it" {
   try_in(second, "Cleo", "Agata")
   pack(first, "Bruna", "Agata")
   expect second.count(css("#bench")) == 0 and listed_nests(second) == ["Agata Bruna", "Cleo"]
+}
+
+test "a tab that slept while the nests changed makes its next move on the new ones" {
+  set_time_limit(120s)
+  tab = open_tab("/")
+  pack(tab, "Cleo", "Bruna")
+  try_in(tab, "Bruna", "Agata")
+  expect turn_until_clear(tab)
+
+  var elsewhere = Ledger {}
+  elsewhere.batches[1] = Progress { fits: [upright(2, 0)], fewest: 1, best_sent: 1 }
+  tab.store(:local, "odd-dolls", json.encode(elsewhere), is_heard: false)
+
+  // Agata's hollow has been filled meanwhile, and there's nothing left to undo.
+  button = each("Close her up", "Undo", "Take out Cleo", "Unpack all")
+  tab.click(button)
+  is_kept = button == "Close her up" or button == "Undo"
+  expect listed_nests(tab).size == if is_kept { 2 } else { 3 }
+
+  kept = json.decode<Ledger>(tab.stored(:local, "odd-dolls") else "").progress(1)
+  expect kept.fits.size == Int(is_kept) and kept.fits.all(fit => fit == upright(2, 0))
+  expect kept.best_sent == 1
 }
 
 test "saved fits that break the rules are dropped" {
