@@ -75,8 +75,6 @@ pub fn is_inside(point: Point, polygon: [Point]) -> Bool {
 
   var is_odd = false
   for corner in 0..polygon.size {
-    invariant is_odd == (crossings(point, polygon, corner) % 2 == 1)
-
     if edge_of(polygon, corner).passes_right_of(point) { is_odd = not is_odd }
   }
 

@@ -22,17 +22,9 @@ pub proof fn edges_that_meet_are_not_apart(a: Edge, b: Edge, on_a: Int, on_b: In
   meeting_edge_reaches(b, a, on_b, on_a, steps)
 }
 
-proof fn stays_between(from: Int, to: Int, step: Int, steps: Int) {
-  require 0 <= step <= steps
-  claim min(from, to) * steps <= between(from, to, step, steps) <= max(from, to) * steps
-}
-
 proof fn meeting_edge_reaches(a: Edge, b: Edge, on_a: Int, on_b: Int, steps: Int) {
   require meet_at(a, b, on_a, on_b, steps)
   claim not a.ends_before(b)
-
-  stays_between(b.from.x, b.to.x, on_b, steps)
-  stays_between(b.from.y, b.to.y, on_b, steps)
 }
 
 // The meeting point is on a's line, so the sides of b's ends average out to zero there.
@@ -44,7 +36,6 @@ proof fn meeting_edge_straddles(a: Edge, b: Edge, on_a: Int, on_b: Int, steps: I
   first = dx * (b.from.y - a.from.y) - dy * (b.from.x - a.from.x)
   second = dx * (b.to.y - a.from.y) - dy * (b.to.x - a.from.x)
   prove between(first, second, on_b, steps) == 0
-  stays_between(first, second, on_b, steps)
 }
 
 spec data Meeting { on_a: Int, on_b: Int, steps: Int }

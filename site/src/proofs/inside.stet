@@ -114,6 +114,7 @@ proof fn downward_crossing_changes_at_ends(step: Edge, edge: Edge) {
   require are_apart(step, edge), step.from.y <= step.to.y, edge.from.y <= edge.to.y
   claim changes_at_ends(step, edge)
 
+  // Wherever the two are level, the same one is on the left.
   sides_agree(step, edge, step.from)
   sides_agree(step, edge, step.to)
   sides_agree(edge, step, edge.from)
@@ -130,12 +131,7 @@ proof fn sides_agree(a: Edge, b: Edge, end: Point) {
   claim if is_level and is_b_left { b.side_of(end) < 0 }
   claim if is_level and is_b_right { b.side_of(end) > 0 }
 
-  (step, steps) = (end.y - b.from.y, b.to.y - b.from.y)
-  if is_level {
-    prove between(a.side_of(b.from), a.side_of(b.to), step, steps)
-      == -b.side_of(end) * (a.to.y - a.from.y)
-    prove between(b.from.x, b.to.x, step, steps) - end.x * steps == b.side_of(end)
-    stays_between(a.side_of(b.from), a.side_of(b.to), step, steps)
-    stays_between(b.from.x, b.to.x, step, steps)
-  }
+  // Both sides of this measure the gap between `end` and the point of b that's level with it.
+  prove between(a.side_of(b.from), a.side_of(b.to), end.y - b.from.y, b.to.y - b.from.y)
+    == -b.side_of(end) * (a.to.y - a.from.y)
 }

@@ -26,7 +26,6 @@ proof fn holds_the_next(fits: [Fit], nest: [Int], depth: Int) {
   claim holds(fits, nest[depth - 1], nest[depth])
 
   if fits.first_where(it => it.inner == nest[depth]) is some(fit) {
-    prove nest.has(fit.outer)
     if fit.outer < nest[depth - 1] { nobody_comes_between(fits, fit, nest[depth - 1]) }
   }
 }
