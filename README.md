@@ -22,12 +22,16 @@ It's a page of HTML and SVG, written in Stet. Stet's pages are experimental, and
 
 | Rule | Proved | Only tested |
 |-|-|-|
-| Each doll directly holds at most one other, and belongs to exactly one nest. | No doll directly holds two or is held by two. Each is listed in exactly one nest, along with her holder, and the count of nests is the length of that list. | That a nest is listed from the outside in. |
-| A doll goes in only when her whole outline clears the inner wall. | Every packed doll has passed the fit test, and a free doll who passes it for an empty hollow isn't refused. That test covers every corner of an outline, and every pair of its edges and the wall's. Two edges that cross or touch are never called apart. | Shaping and turning an outline, handing the test the inner wall, telling inside from outside, and that edges which are apart are accepted. |
-| The target always comes with placements that can be shown. | The target is stored as a set of placements, which keeps both rules above. | Drawing and describing them. |
-| The target is the fewest nests under the fits that have been found. | No packing of the known pairs has fewer nests. Each fit that the player has made is among those pairs, so the player never has fewer nests than the target. | The matching that picks the placements. Its answer is checked on every call, and it would panic sooner than give a wrong target. Tests compare it with trying everything. |
+| Each doll directly holds at most one other, and belongs to exactly one nest. | No doll directly holds two or is held by two. Each is listed once, in exactly one nest, and each nest is listed from the outside in. The count of nests is the length of that list. | Drawing and naming the nests. |
+| A doll goes in only when her whole outline clears the inner wall. | Every packed doll has passed the fit test. She passes just when, turned and moved, all of her corners are inside the other's inner wall and none of her edges has a point in common with it. From a point that's called inside, no route leads away without meeting the wall. Turning keeps her size to one part in 65,536, before each corner is rounded to a tenth of a millimeter. | Shaping the two walls from a mold, that an angle is that many degrees, and that she's drawn where she was tried. |
+| A move that the rules allow is never refused. | The game lets a free doll into any empty hollow that she fits, if its doll comes earlier in the batch, which is in order of area. Any doll can be taken out, and nobody else moves. Repacking, which Undo uses, gives exactly the nests asked for if they keep the rules. The bench has an edge to mark in red just when she doesn't fit. | Measuring an area, and turning a tap, a drag or a key into the right move. |
+| The target always comes with placements that can be shown. | The target is stored as a set of placements, which keeps the first two rules. Each of them is a known fit, and every known fit has passed the fit test. | Drawing and describing them. |
+| The target is the fewest nests under the fits that have been found. | No packing of the known pairs has fewer nests. Those pairs include all that the search finds, each saved find that really fits, and each fit that the player makes, and no move loses one. So the player never has fewer nests than the target. | The matching that picks the placements. Its answer is checked on every call, and it would panic sooner than give a wrong target. Tests run that check on every set of pairs among six dolls, and on random ones among twelve. How much the search finds is only tested too. |
+| Nests and best scores are kept. | Saved nests that keep the rules come back exactly, given the same dolls. Sending a batch again never makes its best score worse. | Writing to the browser's storage and reading it, and keeping two tabs in step. |
+| A batch's number always gives the same dolls. | Nothing. | Thirty batches are pinned corner by corner, among them the eight chosen ones. The rest come from the same code. |
+| A hint leads toward the target. | A hint is a move that the rules allow. | That there is one until the target is met, and that following them meets it. |
 
-A proof says nothing about a call that panics. The search for fits, the hints, the batches, saving, the gestures and all that's drawn are only tested. No test listens to the sounds.
+The proofs stop at the files that have no vars or views, and say nothing about a call that panics. The handlers, the gestures and all that's drawn are only tested, in part by playing the largest batch in two tabs against plain lists. No test listens to the sounds.
 
 ## Choices that the brief left open
 
@@ -36,7 +40,7 @@ A proof says nothing about a call that panics. The search for fits, the hints, t
 - The search can miss a very tight fit, so the target may not be the true fewest. A fit that the player finds is remembered, and the target is worked out again with it.
 - A batch can be sent at any time, and stays on the shelves to be improved.
 - In batches 2 to 8, giving the largest hollow the largest doll that fits strands somebody. Later batches try to lay that trap, but don't always manage it, and take about a second to cast.
-- Two tabs on one batch share its nests, and a change in one clears the other's Undo.
+- Two tabs on one batch share its nests, finds and best score, and a change to the nests in one clears the other's Undo. If both save within a few milliseconds, one change may be lost.
 
 ## The code
 
@@ -49,6 +53,8 @@ It's all in site/src.
 | The batches | mold, foundry, catalog, batch |
 | State | workshop, hand, ledger, room, sheets, keys, sound |
 | Drawing | app, stage, bench, slip, prompt, figures, crate, and the dialogs picker, solution, receipt and help. They use artwork, shelves, pointer and vector |
+
+The foundry sizes its dolls with the search. So a better search would cast other dolls for the same numbers, and spoil saved nests, unless the foundry keeps the old one.
 
 It uses Stet's look, icons, dialog, shortcuts and undo. It leaves out these parts:
 
