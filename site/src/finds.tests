@@ -71,3 +71,16 @@ test "a tab that slept through another's find and score doesn't erase them" {
   kept = json.decode<Ledger>(tab.stored(:local, "odd-dolls") else "").progress(817)
   expect kept.finds == [rosa_in_olga] and kept.fewest == 3 and kept.best_sent == 4
 }
+
+test "a find that's made again after the browser's storage was cleared is kept" {
+  set_time_limit(180s)
+  tab = open_batch_817()
+  pack(tab, "Rosa", "Olga")
+  tab.click("Undo")
+  tab.store(:local, "odd-dolls", none, is_heard: false)
+  pack(tab, "Rosa", "Olga")
+  tab.click("Undo")
+  open_batch(tab, 1)
+  open_batch(tab, 817)
+  expect score(tab) == ["9", "3"]
+}
