@@ -6,6 +6,7 @@ import ./doll { Pose }
 import ./ledger { Ledger, Progress }
 import ./packing { Fit }
 import ./player { advice, listed_nests, open_batch, pack, score }
+import ./samples { upright }
 
 with test_tabs
 
@@ -83,4 +84,39 @@ test "a find that's made again after the browser's storage was cleared is kept" 
   open_batch(tab, 1)
   open_batch(tab, 817)
   expect score(tab) == ["9", "3"]
+}
+
+// A saved text, with the nests and the known pairs that it stands for in batch 7. The search finds
+// 21 pairs there, and misses Yana in Sonya.
+data Save { text: Text?, nests: Int = 9, pairs: Int = 21 }
+
+fn saves_of_batch_7() -> List<Save> {
+  yana_in_sonya = Fit { inner: 6, outer: 1, pose: Pose { x: -4, y: -140, angle: 358 } }
+  [
+    Save { text: none },
+    Save { text: batch_7_with([upright(8, 0)], []), nests: 8 },
+    Save { text: batch_7_with([], [yana_in_sonya]), pairs: 22 },
+    Save { text: batch_7_with([upright(8, 0)], [yana_in_sonya]), nests: 8, pairs: 22 },
+  ]
+}
+
+fn batch_7_with(fits: [Fit], finds: [Fit]) -> Text {
+  var ledger = Ledger { current: 7 }
+  ledger.batches[7] = Progress { fits, finds, fewest: 3 }
+  json.encode(ledger)
+}
+
+test "whatever is saved elsewhere, a tab has just the nests and the finds that are saved" {
+  set_time_limit(300s)
+  tab = open_tab("/")
+  open_batch(tab, 7)
+  earlier = each(saves_of_batch_7())
+  for later in saves_of_batch_7() {
+    tab.store(:local, "odd-dolls", earlier.text)
+    tab.store(:local, "odd-dolls", later.text)
+    expect score(tab) == ["{later.nests}", "3"]
+    tab.click("Show fewest")
+    expect tab.has_text(css("dialog p"), "the {later.pairs} pairs")
+    tab.click("Back to the shelves")
+  }
 }
