@@ -13,6 +13,9 @@ pub var batch = Batch(@saved.value.current)
 var play = @saved.value.resume(@batch)
 var history = History<List<Fit>>.new()
 
+// The fits that the target has from the player, and not from the search.
+var finds = @saved.value.progress(@batch.number).finds
+
 pub live packing = @play.packing
 pub live target = @play.target
 pub live is_at_target = @play.spare_nests() == 0
@@ -30,14 +33,14 @@ pub fn open(number: BatchNumber) {
 
 fn resume() {
   @play = @saved.value.resume(@batch)
+  @finds = progress(@batch.number).finds
   @history.clear()
   hand.let_go()
 }
 
 fn follow_other_tab() {
   theirs = progress(@batch.number)
-  has_new_find = theirs.finds.any(fit => not @target.knows(fit.inner, fit.outer))
-  if has_new_find or theirs.fits != @packing.fits { resume() }
+  if theirs.fits != @packing.fits or theirs.finds != @finds { resume() }
 }
 
 // A tab that was frozen may have missed another's saves. So every change begins with this, or it
@@ -52,8 +55,9 @@ pub fn put(fit: Fit) -> Outcome {
   fewest = @target.nest_count()
   is_find = not @target.knows(fit.inner, fit.outer)
   if not @play.put(fit) { return :refused }
+  if is_find { @finds.push(fit) }
   @history.record(before)
-  finish_change(find: if is_find { fit } else { none })
+  finish_change()
   if @target.nest_count() < fewest { :lowered_target } else { :closed }
 }
 
@@ -80,13 +84,10 @@ pub fn step_back() {
   finish_change()
 }
 
-fn finish_change(find: Fit? = none) {
+fn finish_change() {
   // Whatever the player was holding may now be inside another doll.
   hand.let_go()
-
-  var updated = progress_now()
-  if find is some(fit) { updated.finds.push(fit) }
-  save(updated)
+  save(progress_now())
 }
 
 pub fn send_off() {
@@ -97,7 +98,12 @@ pub fn send_off() {
 }
 
 fn progress_now() -> Progress {
-  Progress { ..progress(@batch.number), fits: @packing.fits, fewest: @target.nest_count() }
+  Progress {
+    ..progress(@batch.number),
+    fits: @packing.fits,
+    finds: @finds,
+    fewest: @target.nest_count(),
+  }
 }
 
 fn save(take updated: Progress) {
