@@ -43,3 +43,11 @@ test "the order book keeps each batch's best, with a star only for the fewest" {
   expect tab.texts(css(".order small"))[..3]
     == ["3 dolls, sent in 3", "4 dolls, sent in 2 ★", "6 dolls"]
 }
+
+test "a receipt isn't stamped for nests that another tab packed afterward" {
+  (sender, other) = (open_tab("/"), open_tab("/"))
+  sender.click("Send off 3 nests")
+  other.click("Show fewest")
+  other.click("Pack them this way")
+  expect sender.texts(css("dialog h2, .stamp")) == ["3 dolls sent in 3 nests", "Rattles a bit"]
+}
