@@ -1,4 +1,8 @@
-import test_tabs { css, open_tab }
+import json
+import test_tabs { BrowserTab, css, open_tab }
+import ./doll { Pose }
+import ./ledger { Ledger, Progress }
+import ./packing { Fit }
 import ./player { open_batch, pack, score, try_in, turn_until_clear }
 
 with test_tabs
@@ -50,4 +54,37 @@ test "a receipt isn't stamped for nests that another tab packed afterward" {
   other.click("Show fewest")
   other.click("Pack them this way")
   expect sender.texts(css("dialog h2, .stamp")) == ["3 dolls sent in 3 nests", "Rattles a bit"]
+}
+
+const bruna_in_agata = Fit { inner: 1, outer: 0, pose: Pose { y: 128, angle: 88 } }
+const cleo_in_agata = Fit { inner: 2, outer: 0, pose: Pose {} }
+const cleo_in_bruna = Fit { inner: 2, outer: 1, pose: Pose { y: 128, angle: 352 } }
+
+// Every way to pack the first batch, with its nests as the crate labels them.
+const packings: List<(List<Fit>, List<Text>)> = [
+  ([], ["Agata", "Bruna", "Cleo"]),
+  ([bruna_in_agata], ["Agata › Bruna", "Cleo"]),
+  ([cleo_in_agata], ["Agata › Cleo", "Bruna"]),
+  ([cleo_in_bruna], ["Agata", "Bruna › Cleo"]),
+  ([bruna_in_agata, cleo_in_bruna], ["Agata › Bruna › Cleo"]),
+]
+
+fn pack_elsewhere(tab: BrowserTab, fits: [Fit]) {
+  var ledger = Ledger {}
+  ledger.batches[1] = Progress { fits }
+  tab.store(:local, "odd-dolls", json.encode(ledger))
+}
+
+test "a receipt shows what was sent, however the batch is packed afterward" {
+  set_time_limit(120s)
+  (sent, labels) = each(packings)
+  tab = open_tab("/")
+  pack_elsewhere(tab, sent)
+  tab.click(css(".send"))
+  as_sent = tab.texts(css("dialog"))
+  for (fits, later_labels) in packings {
+    pack_elsewhere(tab, fits)
+    expect score(tab)[0] == "{later_labels.size}"
+    expect tab.texts(css(".crate li")) == labels and tab.texts(css("dialog")) == as_sent
+  }
 }
