@@ -2,14 +2,15 @@
 import widgets/dialog { Dialog }
 import ./batch { last_batch }
 import ./crate { Crate }
+import ./game { Game }
 import ./workshop
 
 fn nests(count: Int) -> Text { count.with_noun("nest", "nests") }
 
-pub view Receipt(on.close, on.show_fewest) {
-  live yours = workshop.packing.nest_count()
-  live fewest = workshop.target.nest_count()
-  live is_best = workshop.is_at_target
+pub view Receipt(sent: Game, on.close, on.show_fewest) {
+  live yours = sent.packing.nest_count()
+  live fewest = sent.target.nest_count()
+  live is_best = sent.spare_nests() == 0
 
   fn go_on() {
     workshop.open(workshop.batch.number % last_batch + 1)
@@ -32,7 +33,7 @@ pub view Receipt(on.close, on.show_fewest) {
     </header>
     <Crate
       batch={workshop.batch}
-      packing={workshop.packing}
+      packing={sent.packing}
       mood={if @is_best { :happy } else { :calm }}
       has_lids={true}
     />

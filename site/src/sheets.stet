@@ -1,4 +1,5 @@
 // Which dialog is open, if any.
+import ./game { Game }
 import ./hand
 import ./help { Help }
 import ./picker { Picker }
@@ -6,7 +7,8 @@ import ./receipt { Receipt }
 import ./solution { Solution }
 import ./workshop
 
-pub type Sheet = solution | batches | receipt | help
+// A receipt keeps its own copy of the game, since another tab may go on packing the batch.
+pub type Sheet = solution | batches | receipt(sent: Game) | help
 
 var current: Sheet? = none
 
@@ -15,17 +17,16 @@ pub fn show(sheet: Sheet) {
   @current = sheet
 }
 
-pub fn send_off() {
-  workshop.send_off()
-  show(:receipt)
-}
+pub fn send_off() { show(:receipt(workshop.send_off())) }
 
 pub view OpenSheet() {
   if @current is some(sheet) {
     match sheet {
       :batches => <Picker on.close={@current = none}/>
       :help => <Help on.close={@current = none}/>
-      :receipt => <Receipt on.close={@current = none} on.show_fewest={show(:solution)}/>
+      :receipt(sent) => {
+        <Receipt sent={sent} on.close={@current = none} on.show_fewest={show(:solution)}/>
+      }
       :solution => <Solution on.close={@current = none}/>
     }
   }

@@ -2,6 +2,7 @@
 import storage
 import extra/undo { History }
 import ./batch { Batch, BatchNumber }
+import ./game { Game }
 import ./hand
 import ./hint { Hint, hint_for }
 import ./ledger { Ledger, Progress }
@@ -90,11 +91,13 @@ fn finish_change() {
   save(progress_now())
 }
 
-pub fn send_off() {
+// Returns the game as it was sent.
+pub fn send_off() -> Game {
   catch_up()
   var updated = progress_now()
   updated.note_sent(@packing.nest_count())
   save(updated)
+  @play
 }
 
 fn progress_now() -> Progress {
