@@ -90,3 +90,15 @@ test "a hint on the bench owns up when no way is known" {
   tab.click("Turn left")
   expect advice(tab).starts_with("Katya is stuck") and angle(tab) == "345"
 }
+
+test "a hint that slides her into a fit doesn't say that there's none" {
+  set_time_limit(120s)
+  tab = open_tab("/")
+  open_batch(tab, 817)
+  try_in(tab, "Rosa", "Olga")
+  tab.press("d")
+  expect tab.is_disabled("Close her up")
+  tab.click("Hint")
+  expect not tab.is_disabled("Close her up")
+  expect advice(tab) == "Rosa clears Olga's wall all the way round!"
+}
