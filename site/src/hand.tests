@@ -102,3 +102,22 @@ test "a hint that slides her into a fit doesn't say that there's none" {
   expect not tab.is_disabled("Close her up")
   expect advice(tab) == "Rosa clears Olga's wall all the way round!"
 }
+
+// The search knows the first pair, and misses the second. The third doesn't fit.
+test "after a hint on the bench, the advice says that she fits just when she can be closed up" {
+  set_time_limit(180s)
+  (inner, outer) = each(("Agata", "Rosa"), ("Yana", "Sonya"), ("Tilda", "Rosa"))
+  tab = open_tab("/")
+  open_batch(tab, 7)
+  try_in(tab, inner, outer)
+  expect turn_until_clear(tab) == (inner != "Tilda")
+  for key in ["w", "a", "s", "d", "left", "right"] {
+    tab.press(key)
+    tab.click("Hint")
+    if tab.is_disabled("Close her up") {
+      expect advice(tab) == "Nobody has found a way to fit {inner} in {outer}."
+    } else {
+      expect advice(tab) == "{inner} clears {outer}'s wall all the way round!"
+    }
+  }
+}
