@@ -112,8 +112,10 @@ fn show_the_way(tried: Fit) {
     workshop.target.known.first_where(it => it.inner == tried.inner and it.outer == tried.outer)
   let_go()
   try_out(known else tried)
-  (inner, outer) = names(tried)
-  if known is none and not tried.is_real(workshop.batch.dolls.value) {
+
+  // The wall may have slid her into a fit that the search missed.
+  if @on_bench is some(fitting) and not fitting.is_clear() {
+    (inner, outer) = names(tried)
     @remark = "Nobody has found a way to fit {inner} in {outer}."
   }
 }
