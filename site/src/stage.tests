@@ -1,5 +1,5 @@
 import test_tabs { BrowserTab, css, open_tab }
-import ./player { advice, angle, pick, score }
+import ./player { advice, angle, open_batch, pick, score }
 
 with test_tabs
 
@@ -66,4 +66,15 @@ test "a touch that's interrupted drops nobody in, but one that's lifted does" {
   if is_interrupted { tab.cancel_touch() } else { tab.finger_up() }
   expect score(tab)[0] == if is_interrupted { "3" } else { "2" }
   expect tab.count(css(".carried")) == 0
+}
+
+test "turning the screen during a drag doesn't swap the doll who's carried" {
+  set_time_limit(120s)
+  tab = open_tab("/")
+  open_batch(tab, 8)
+  drag_over(tab, 11, 0)
+  expect advice(tab) == "Drop Katya on a larger doll."
+  tab.resize(800, 1280)
+  hover_over(tab, 0)
+  expect advice(tab) == "Drop Katya on a larger doll."
 }
