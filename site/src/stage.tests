@@ -78,3 +78,23 @@ test "turning the screen during a drag doesn't swap the doll who's carried" {
   hover_over(tab, 0)
   expect advice(tab) == "Drop Katya on a larger doll."
 }
+
+test "whoever is picked up stays under the pointer as the shelves are rearranged" {
+  set_time_limit(180s)
+  doll = each(1, 4, 7, 11)
+  tab = open_tab("/")
+  open_batch(tab, 8)
+  name = tab.name_of(css("#nest-{doll}"))
+  drag_over(tab, doll, 0)
+  for (width, height) in [(800, 1280), (390, 800), (800, 390), (1600, 600)] {
+    tab.resize(width, height)
+    hover_over(tab, 0)
+    expect advice(tab) == "Drop {name} on a larger doll."
+    expect tab.attribute(css("#shelves .open"), "data-name") == "Zoya"
+
+    // She was picked up by her middle.
+    (x, y) = middle_of(tab, 0)
+    box = tab.bounding_box(css(".carried"))
+    expect x.is_near(box.x + box.width / 2.0, 3.0) and y.is_near(box.y + box.height / 2.0, 3.0)
+  }
+}
