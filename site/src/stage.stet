@@ -9,8 +9,9 @@ import ./shelves { Shelves, board_thickness }
 import ./vector { Vec }
 import ./workshop
 
-// A pointer that is down. It's a tap until it has moved a few pixels.
-data Press { id: Int, start: Vec }
+// A pointer that went down on a nest. It's a tap until it has moved a few pixels. `offset` leads
+// from the pointer to her middle, and holds even if the shelves are rearranged during the drag.
+data Press { id: Int, start: Vec, shell: Int, offset: Vec }
 
 var press: Press? = none
 var was_dragged = false
@@ -29,7 +30,10 @@ fn spot_of(event: PointerEvent) -> Vec {
 fn grab(event: PointerEvent) {
   if event.button != 0 or hand.carried is not none { return }
   @was_dragged = false
-  @press = Press { id: event.id, start: spot_of(event) }
+  start = spot_of(event)
+  @press = nest_at(start, room.layout, workshop.packing).map(shell => {
+    Press { id: event.id, start, shell, offset: room.layout.spots[shell] - start }
+  })
 }
 
 fn pull(event: PointerEvent) {
@@ -37,17 +41,18 @@ fn pull(event: PointerEvent) {
   @pointer_spot = spot
   held = @press else return
 
-  // A drag that was ended by Escape mustn't start again at the next move.
+  // A drag that was ended by Escape mustn't start again at the next move, and none may start if
+  // she has been packed away since the press.
   is_dragging = if @was_dragged {
     hand.carried is not none
   } else {
     (spot - held.start).length() > 8.0 * room.pixel
+      and nest_at(held.start, room.layout, workshop.packing) == held.shell
   }
 
   if held.id != event.id or not is_dragging { return }
-  shell = nest_at(held.start, room.layout, workshop.packing) else return
   @was_dragged = true
-  hand.carry_to(shell, room.layout.spots[shell] + spot - held.start, spot)
+  hand.carry_to(held.shell, spot + held.offset, spot)
 }
 
 fn release(event: PointerEvent, onto: Fit?) {

@@ -1,5 +1,5 @@
 import test_tabs { BrowserTab, css, open_tab }
-import ./player { advice, angle, open_batch, pick, score }
+import ./player { advice, angle, open_batch, pack, pick, score }
 
 with test_tabs
 
@@ -97,4 +97,16 @@ test "whoever is picked up stays under the pointer as the shelves are rearranged
     box = tab.bounding_box(css(".carried"))
     expect x.is_near(box.x + box.width / 2.0, 3.0) and y.is_near(box.y + box.height / 2.0, 3.0)
   }
+}
+
+test "a doll who's packed away between the press and the drag isn't picked up" {
+  set_time_limit(120s)
+  tab = open_tab("/")
+  pack(tab, "Cleo", "Bruna")
+  tab.click("Take out Cleo")
+  hover_over(tab, 2)
+  tab.pointer_down()
+  tab.press("ctrl+z")
+  hover_over(tab, 0)
+  expect tab.count(css(".carried")) == 0 and score(tab) == ["2", "1"]
 }
