@@ -81,6 +81,14 @@ test "a tab that slept while the nests changed makes its next move on the new on
   expect kept.best_sent == 1
 }
 
+test "taking out a doll who's already out leaves nothing to undo" {
+  tab = open_tab("/")
+  pack(tab, "Cleo", "Bruna")
+  tab.store(:local, "odd-dolls", json.encode(Ledger {}), is_heard: false)
+  tab.click("Take out Cleo")
+  expect listed_nests(tab) == ["Agata", "Bruna", "Cleo"] and tab.is_disabled("Undo")
+}
+
 test "saved fits that break the rules are dropped" {
   tab = open_tab("/")
   fits = [(1, 0), (0, 2), (9, 0), (2, 0), (2, 1)].map(((inner, outer)) => upright(inner, outer))
