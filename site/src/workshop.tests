@@ -89,6 +89,26 @@ test "taking out a doll who's already out leaves nothing to undo" {
   expect listed_nests(tab) == ["Agata", "Bruna", "Cleo"] and tab.is_disabled("Undo")
 }
 
+test "in a tab that slept, a move can be undone just when it changed the newest nests" {
+  set_time_limit(120s)
+  tab = open_tab("/")
+  pack(tab, "Cleo", "Bruna")
+  try_in(tab, "Bruna", "Agata")
+  expect turn_until_clear(tab)
+
+  var elsewhere = Ledger {}, newest: List<Text> = ["Agata", "Bruna", "Cleo"]
+  if each(true, false) {
+    elsewhere.batches[1] = Progress { fits: [upright(2, 0)] }
+    newest = ["Agata Cleo", "Bruna"]
+  }
+
+  tab.store(:local, "odd-dolls", json.encode(elsewhere), is_heard: false)
+  tab.click(each("Close her up", "Undo", "Take out Cleo", "Unpack all"))
+  expect tab.is_disabled("Undo") == (listed_nests(tab) == newest)
+  tab.press("ctrl+z")
+  expect listed_nests(tab) == newest
+}
+
 test "saved fits that break the rules are dropped" {
   tab = open_tab("/")
   fits = [(1, 0), (0, 2), (9, 0), (2, 0), (2, 1)].map(((inner, outer)) => upright(inner, outer))
