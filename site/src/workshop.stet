@@ -64,6 +64,7 @@ pub fn put(fit: Fit) -> Outcome {
 
 pub fn take_out(doll: Int) {
   catch_up()
+  if not @packing.fits.any(fit => fit.inner == doll) { return }
   @history.record(@packing.fits)
   @play.take_out(doll)
   finish_change()
