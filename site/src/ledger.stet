@@ -33,6 +33,11 @@ pub Ledger is Json
 pub fn Ledger.progress(self, number: BatchNumber) -> Progress {
   claim if @batches.get(number) is some(saved) { result == saved }
 
+  // A batch that was never played doesn't get another's nests, finds or score.
+  claim if not @batches.has(number) {
+    result.fits.is_empty() and result.finds.is_empty() and result.best_sent is none
+  }
+
   @batches.get(number) else Progress {}
 }
 
