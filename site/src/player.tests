@@ -9,13 +9,13 @@ pub fn try_in(tab: BrowserTab, inner: Str, outer: Str) {
 }
 
 // Returns false if she went all the way round without fitting.
-pub fn turn_until_clear(tab: BrowserTab) -> Bool {
-  for _ in 0..=24 {
+pub fn turn_until_clear(tab: BrowserTab, button: Str = "Turn right") -> Bool {
+  for _ in 0..24 {
     if not tab.is_disabled("Close her up") { return true }
-    tab.click("Turn right")
+    tab.click(button)
   }
 
-  false
+  not tab.is_disabled("Close her up")
 }
 
 pub fn pack(tab: BrowserTab, inner: Str, outer: Str) {
