@@ -6,7 +6,7 @@ fn bean_in_dumpling() -> Fitting {
     Doll(Mold { kind: :dumpling, height: 1300, width: 2400 }),
     Doll(Mold { kind: :bean, height: 2100, width: 600 }),
   ]
-  Fitting(Frozen.of(dolls), Fit { inner: 1, outer: 0, pose: Pose { x: 500 } })
+  Fitting(Frozen.of(dolls), Fit { inner: 1, outer: 0, pose: Pose { x: 500 } }, none)
 }
 
 test "turning her is enough, since the wall does the sliding" {

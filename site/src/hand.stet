@@ -56,11 +56,13 @@ pub fn drop(landing: Fit?) {
 
 fn try_out(fit: Fit) {
   if fit.outer < fit.inner {
-    @hand = :fitting(Fitting(workshop.batch.dolls, fit))
+    @hand = :fitting(Fitting(workshop.batch.dolls, fit, known_pose(fit)))
   } else {
     @remark = refusal(fit)
   }
 }
+
+fn known_pose(fit: Fit) -> Pose? { workshop.target.pose_for(fit.inner, fit.outer) }
 
 fn refusal(fit: Fit) -> Text {
   (inner, outer) = names(fit)
@@ -108,10 +110,8 @@ pub fn ask_for_hint() {
 }
 
 fn show_the_way(tried: Fit) {
-  known =
-    workshop.target.known.first_where(it => it.inner == tried.inner and it.outer == tried.outer)
   let_go()
-  try_out(known else tried)
+  try_out(Fit { ..tried, pose: known_pose(tried) else tried.pose })
 
   // The wall may have slid her into a fit that the search missed.
   if @on_bench is some(fitting) and not fitting.is_clear() {

@@ -57,7 +57,11 @@ fn neighbors(pose: Pose, step: Int, may_turn: Bool) -> List<Pose> {
 }
 
 // Where the wall pushes a doll who's held at one angle.
-pub fn slide(doll: Doll, room: DepthMap, pose: Pose) -> Pose { wriggle(doll, room, pose, false) }
+pub fn slide(doll: Doll, room: DepthMap, pose: Pose) -> Pose {
+  claim result.angle == pose.angle
+
+  wriggle(doll, room, pose, false)
+}
 
 // `room` is the outer doll's. Upright poses are tried first, since they look best.
 pub fn way_in(inner: Doll, outer: Doll, room: DepthMap) -> Pose? {

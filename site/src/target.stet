@@ -1,5 +1,6 @@
 // The fewest nests that can be made from the fits that are known. There's no way to have the
 // number without the placements, since it's only ever read off a Packing.
+import ./doll { Pose }
 import ./matching { Bottleneck, bottleneck_of, most_fits }
 import ./packing { Dolls, Fit, Packing, has_no_rivals }
 
@@ -41,6 +42,14 @@ pub fn Target.knows(self, inner: Int, outer: Int) -> Bool {
   claim result == any fit in @known { fit.inner == inner and fit.outer == outer }
 
   @known.any(fit => fit.inner == inner and fit.outer == outer)
+}
+
+// A pose in which a pair is known to fit.
+pub fn Target.pose_for(self, inner: Int, outer: Int) -> Pose? {
+  claim (result is not none) == @knows(inner, outer)
+  claim if result is some(pose) { Fit { inner, outer, pose }.is_real(@packing.dolls.value) }
+
+  @known.first_where(fit => fit.inner == inner and fit.outer == outer)?.pose
 }
 
 // However the known pairs are put together, and in whatever poses, they make no fewer nests.

@@ -1,6 +1,7 @@
 // A pair that the page knows to fit can be fitted by turning alone.
-import test_tabs { css, open_tab }
-import ./batch { Batch, BatchNumber }
+import random
+import test_tabs { css, open_tab, wait }
+import ./batch { Batch, BatchNumber, last_batch }
 import ./doll { Angle, Pose }
 import ./fitting { Fitting }
 import ./packing { Dolls, Fit }
@@ -28,7 +29,7 @@ test "a whole turn stops at the tight fits that the target needs" with test_tabs
 
 // She's on the bench at this angle, and has been slid to this spot.
 fn slid(dolls: Dolls, known: Fit, angle: Int, spot: Vec) -> Fitting {
-  var fitting = Fitting(dolls, Fit { ..known, pose: Pose(Vec {}, angle) })
+  var fitting = Fitting(dolls, Fit { ..known, pose: Pose(Vec {}, angle) }, known.pose)
   fitting.move_to(spot)
   fitting
 }
@@ -60,16 +61,42 @@ test "in the tightest batches, each known pair clears by a whole turn or by lett
   expect_all_turn_in(each(100, 129, 148), 0, each(Vec {}, Vec { x: 700.0, y: -900.0 }), 15)
 }
 
-// The wheel turns her by 1 to 5 degrees, the keys by 1 or 5, and the buttons by 15.
-type Step = Int where 1 <= it <= 15
-
-test "so does each in any batch, from anywhere" (
-  number: BatchNumber,
-  angle: Angle,
-  x: i8,
-  y: i8,
-  step: Step,
-) {
+// The wheel turns her by 1 to 5 degrees, the keys by 1 or 5, and the buttons by 15. Casting a batch
+// takes a second, so only a few are drawn.
+test "so does each in any batch, from anywhere" {
   set_time_limit(300s)
-  expect_all_turn_in(number, angle, Vec { x: F64(x), y: F64(y) } * 10.0, step)
+  step = each(1..=15)
+  var rng = random.new(step)
+  number = if step == 1 { last_batch } else { rng.between(1, last_batch) }
+  spot = Vec.toward(F64(rng.below(360))) * F64(rng.below(1500))
+  expect_all_turn_in(number, rng.below(360), spot, step)
+}
+
+test "a turn from a fit goes on past the known angle only if she ends up clear" {
+  dolls = Batch(1).dolls
+  known = find_fits(dolls.value).first_where(fit => fit.inner == 1) else panic("Bruna fits")
+  var fitting = slid(dolls, known, known.pose.angle - 1, Vec {})
+  fitting.settle()
+  expect fitting.is_clear() and fitting.fit.pose.angle == known.pose.angle - 1
+  (step, end) = each((2, known.pose.angle + 1), (90, known.pose.angle))
+  fitting.turn_by(step)
+  expect fitting.is_clear() and fitting.fit.pose.angle == end
+}
+
+test "letting go of the ring four degrees from a tight fit clears her" with test_tabs {
+  set_time_limit(120s)
+  known = find_fits(Batch(100).dolls.value).first_where(fit => fit.inner == 9 and fit.outer == 2)
+    else panic("Cleo fits in Ulla")
+  tab = open_tab("/")
+  open_batch(tab, 100)
+  try_in(tab, "Cleo", "Ulla")
+  wait(1s)
+  dial = css("#bench svg")
+  end = Vec.toward(F64(known.pose.angle + each(-4, 4))) * 114.0
+  tab.point_at(dial, 0.0, -114.0)
+  tab.pointer_down()
+  tab.point_at(dial, end.x, end.y)
+  expect tab.is_disabled("Close her up")
+  tab.pointer_up()
+  expect not tab.is_disabled("Close her up")
 }
