@@ -5,10 +5,12 @@ import test_tabs { BrowserTab, css, open_tab }
 import ./doll { Pose }
 import ./ledger { Ledger, Progress }
 import ./packing { Fit }
-import ./player { advice, listed_nests, open_batch, pack, score }
+import ./player { advice, listed_nests, open_batch, pack, score, try_in }
 import ./samples { upright }
 
 with test_tabs
+
+const news_of_rosa = "Nobody knew that Rosa fits in Olga! You've lowered the fewest found."
 
 fn open_batch_817() -> BrowserTab {
   tab = open_tab("/")
@@ -38,6 +40,34 @@ test "a find lowers the target for good, and the page says so and shows the new 
   expect tab.texts(css(".placements li")).has("Rosa in Olga, upright")
   tab.click("Pack them this way")
   expect score(tab) == ["3", "3"]
+}
+
+test "a fit is found as soon as the bench shows her clear" {
+  set_time_limit(180s)
+  tab = open_batch_817()
+  try_in(tab, "Rosa", "Olga")
+  expect not tab.is_disabled("Close her up") and score(tab) == ["9", "3"]
+  expect advice(tab) == news_of_rosa
+  tab.click("Put back")
+  expect tab.is_disabled("Undo")
+  tab.reload()
+  expect score(tab) == ["9", "3"]
+  tab.click("Show fewest")
+  expect tab.count(css(".crate li")) == 3
+  expect tab.texts(css(".placements b")).has("Rosa in Olga")
+}
+
+test "a find neither adds to Undo nor clears it, and is only news once" {
+  set_time_limit(180s)
+  tab = open_batch_817()
+  pack(tab, "Ulla", "Mila")
+  try_in(tab, "Rosa", "Olga")
+  tab.click("Put back")
+  expect score(tab) == ["8", "3"]
+  tab.click("Undo")
+  expect score(tab) == ["9", "3"] and tab.is_disabled("Undo")
+  try_in(tab, "Rosa", "Olga")
+  expect advice(tab) == "Rosa clears Olga's wall all the way round!"
 }
 
 const rosa_in_olga = Fit { inner: 5, outer: 2, pose: Pose { x: 26, y: -30 } }
