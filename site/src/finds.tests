@@ -1,12 +1,15 @@
 // What happens to a fit that the search missed. In batch 817 Rosa goes upright into Olga, which
 // brings the fewest found from 4 nests down to 3.
 import json
-import test_tabs { BrowserTab, css, open_tab }
+import test_tabs { BrowserTab, css, open_tab, wait }
 import ./doll { Pose }
 import ./ledger { Ledger, Progress }
 import ./packing { Fit }
-import ./player { advice, listed_nests, open_batch, pack, score, try_in }
+import ./player {
+  advice, drag_over, listed_nests, open_batch, pack, score, try_in, turn_until_clear,
+}
 import ./samples { upright }
+import ./vector { Vec }
 
 with test_tabs
 
@@ -71,6 +74,88 @@ test "a find neither adds to Undo nor clears it, and is only news once" {
 }
 
 const rosa_in_olga = Fit { inner: 5, outer: 2, pose: Pose { x: 26, y: -30 } }
+
+fn saved_817(tab: BrowserTab) -> Progress {
+  json.decode<Ledger>(tab.stored(:local, "odd-dolls") else "").progress(817)
+}
+
+// Rosa fits within two degrees of upright, so at ten she lands on the bench stuck.
+fn drop_rosa_askew(tab: BrowserTab) {
+  drag_over(tab, 5, 2)
+  for _ in 0..2 { tab.press("right") }
+  tab.pointer_up()
+  wait(1s)
+  expect tab.is_disabled("Close her up") and score(tab)[1] == "4"
+}
+
+const dial = css("#bench svg")
+
+fn drag_ring_through(tab: BrowserTab, turns: [F64]) {
+  tab.point_at(dial, 0.0, -114.0)
+  tab.pointer_down()
+  for degrees in turns {
+    spot = Vec.toward(degrees) * 114.0
+    tab.point_at(dial, spot.x, spot.y)
+  }
+
+  tab.pointer_up()
+}
+
+type Way = button | held_key | wheel | ring | ring_let_go_near | ring_dragged_past
+
+test "however she comes clear, the find is counted, saved and announced, and nothing else moves" {
+  set_time_limit(300s)
+  way = each(Way.all)
+  tab = open_batch_817()
+  drop_rosa_askew(tab)
+  match way {
+    :button => tab.click("Turn left")
+    :held_key => {
+      tab.key_down("left")
+      for _ in 0..2 { tab.key_repeat("left") }
+      tab.key_up("left")
+    }
+    :wheel => for _ in 0..3 { tab.scroll_by(dial, 0.0, -100.0) }
+    :ring => drag_ring_through(tab, [-9.0, -10.0])
+    :ring_let_go_near => drag_ring_through(tab, [-5.0])
+    :ring_dragged_past => drag_ring_through(tab, [-10.0, -40.0])
+  }
+
+  // The news has to outlast the rest of the gesture, or nobody could read it.
+  expect score(tab) == ["9", "3"] and advice(tab) == news_of_rosa and tab.is_disabled("Undo")
+  saved = saved_817(tab)
+  expect saved.finds.map(fit => (fit.inner, fit.outer)) == [(5, 2)]
+  expect saved.fits.is_empty() and saved.fewest == 3
+
+  // Her new fit is one that a turn stops at, and it isn't news a second time.
+  tab.press("d")
+  expect advice(tab) != news_of_rosa
+  for _ in 0..2 { tab.click("Turn left") }
+  expect turn_until_clear(tab)
+  expect advice(tab) == "Rosa clears Olga's wall all the way round!"
+  expect saved_817(tab) == saved
+}
+
+test "a find that drops straight in is announced too" {
+  set_time_limit(180s)
+  tab = open_batch_817()
+  drag_over(tab, 5, 2)
+  tab.pointer_up()
+  expect score(tab) == ["8", "3"] and advice(tab) == news_of_rosa
+  expect saved_817(tab).finds.size == 1
+}
+
+test "a find that doesn't lower the target is counted without any news" {
+  set_time_limit(180s)
+  tab = open_tab("/")
+  open_batch(tab, 7)
+  try_in(tab, "Yana", "Sonya")
+  expect turn_until_clear(tab)
+  expect advice(tab) == "Yana clears Sonya's wall all the way round!"
+  tab.reload()
+  tab.click("Show fewest")
+  expect tab.has_text(css("dialog p"), "the 22 pairs")
+}
 
 // Another tab has put Rosa in Olga, sent the batch off in 4 nests, and unpacked it again.
 fn saved_elsewhere() -> Text {

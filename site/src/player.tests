@@ -8,6 +8,24 @@ pub fn try_in(tab: BrowserTab, inner: Str, outer: Str) {
   pick(tab, outer)
 }
 
+pub const whole_page = css(".page")
+
+pub fn middle_of(tab: BrowserTab, doll: Int) -> (F64, F64) {
+  box = tab.bounding_box(css("#nest-{doll}"))
+  (box.x + box.width / 2.0, box.y + box.height / 2.0)
+}
+
+pub fn hover_over(tab: BrowserTab, doll: Int) {
+  (x, y) = middle_of(tab, doll)
+  tab.point_at(whole_page, x, y)
+}
+
+pub fn drag_over(tab: BrowserTab, inner: Int, outer: Int) {
+  hover_over(tab, inner)
+  tab.pointer_down()
+  hover_over(tab, outer)
+}
+
 // Returns false if she went all the way round without fitting.
 pub fn turn_until_clear(tab: BrowserTab, button: Str = "Turn right") -> Bool {
   for _ in 0..24 {

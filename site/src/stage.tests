@@ -1,25 +1,7 @@
-import test_tabs { BrowserTab, css, open_tab }
-import ./player { advice, angle, open_batch, pack, pick, score }
+import test_tabs { css, open_tab }
+import ./player { advice, angle, drag_over, hover_over, middle_of, open_batch, pack, pick, score, whole_page }
 
 with test_tabs
-
-const whole_page = css(".page")
-
-fn middle_of(tab: BrowserTab, doll: Int) -> (F64, F64) {
-  box = tab.bounding_box(css("#nest-{doll}"))
-  (box.x + box.width / 2.0, box.y + box.height / 2.0)
-}
-
-fn hover_over(tab: BrowserTab, doll: Int) {
-  (x, y) = middle_of(tab, doll)
-  tab.point_at(whole_page, x, y)
-}
-
-fn drag_over(tab: BrowserTab, inner: Int, outer: Int) {
-  hover_over(tab, inner)
-  tab.pointer_down()
-  hover_over(tab, outer)
-}
 
 test "a doll opens as another is dragged over her, and one who doesn't drop in goes to the bench" {
   tab = open_tab("/")
