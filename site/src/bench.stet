@@ -24,6 +24,7 @@ pub view Bench(fitting: Fitting) {
 
   fn grab(event: PointerEvent) {
     if event.button != 0 or @held is not none { return }
+    hand.begin_gesture()
     (spot, pose) = (spot_of(event), fitting.fit.pose)
     grip: Grip = if fitting.covers(spot) {
       :doll(pose.position() - spot)

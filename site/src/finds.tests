@@ -25,11 +25,12 @@ test "a find lowers the target for good, and the page says so and shows the new 
   set_time_limit(180s)
   tab = open_batch_817()
   expect score(tab) == ["9", "4"]
-  pack(tab, "Rosa", "Olga")
-  expect advice(tab) == "Nobody knew that Rosa fits in Olga! You've lowered the fewest found."
-  expect score(tab) == ["8", "3"]
+  try_in(tab, "Rosa", "Olga")
+  expect advice(tab) == news_of_rosa
 
   // It's only news once.
+  tab.click("Close her up")
+  expect advice(tab) == "Rosa is snug inside Olga. Who's next?" and score(tab) == ["8", "3"]
   tab.click("Undo")
   expect score(tab) == ["9", "3"]
   pack(tab, "Rosa", "Olga")
@@ -199,6 +200,43 @@ test "a find that's made again after the browser's storage was cleared is kept" 
   open_batch(tab, 1)
   open_batch(tab, 817)
   expect score(tab) == ["9", "3"]
+}
+
+test "so is one that's only shown on the bench again" {
+  set_time_limit(180s)
+  tab = open_batch_817()
+  try_in(tab, "Rosa", "Olga")
+  tab.click("Put back")
+  tab.store(:local, "odd-dolls", none, is_heard: false)
+  try_in(tab, "Rosa", "Olga")
+  expect not tab.is_disabled("Close her up") and saved_817(tab).finds == [rosa_in_olga]
+}
+
+test "two tabs that find the same pair save it once, and keep their benches and Undo" {
+  set_time_limit(180s)
+  tab = open_batch_817()
+  pack(tab, "Ulla", "Mila")
+  drop_rosa_askew(tab)
+
+  var elsewhere = Ledger { current: 817 }
+  elsewhere.batches[817] = Progress { ..saved_817(tab), finds: [rosa_in_olga], fewest: 3 }
+  tab.store(:local, "odd-dolls", json.encode(elsewhere), is_heard: each(true, false))
+  tab.click("Turn left")
+  expect advice(tab) == "Rosa clears Olga's wall all the way round!" and score(tab) == ["8", "3"]
+  expect saved_817(tab).finds == [rosa_in_olga]
+  tab.click("Undo")
+  expect score(tab) == ["9", "3"]
+}
+
+test "a find counts while the storage is full" {
+  set_time_limit(180s)
+  tab = open_batch_817()
+  tab.set_storage_full(true)
+  try_in(tab, "Rosa", "Olga")
+  expect score(tab) == ["9", "3"] and advice(tab) == news_of_rosa
+  tab.click("Put back")
+  pack(tab, "Ulla", "Mila")
+  expect score(tab) == ["8", "3"]
 }
 
 // A saved text, with the nests and the known pairs that it stands for in batch 7. The search finds

@@ -39,10 +39,26 @@ pub fn Game.put(edit self, fit: Fit) -> Bool {
   claim identical(@packing.dolls, old @packing.dolls)
 
   if not @packing.put(fit) { return false }
-  if not @target.knows(fit.inner, fit.outer) {
-    @target = Target(@packing.dolls, @target.known + [fit])
-  }
+  @target.learn(fit)
+  true
+}
 
+// Counts a fit without making it. Returns false if it isn't real, or the pair was known already.
+pub fn Game.find(edit self, fit: Fit) -> Bool {
+  spec is_real = fit.is_real((old @packing).dolls.value)
+
+  claim if is_real { @target.knows(fit.inner, fit.outer) }
+  claim result == (is_real and not (old @target).knows(fit.inner, fit.outer))
+  claim if result { @target.known == old @target.known + [fit] } else { identical(self, old self) }
+
+  // Finding a fit changes no nest, and never raises the target.
+  claim identical(@packing, old @packing)
+  claim @target.nest_count() <= (old @target).nest_count()
+
+  if @target.knows(fit.inner, fit.outer) or not fit.is_real(@packing.dolls.value) { return false }
+  spec before = @target.packing
+  @target.learn(fit)
+  proof nothing_beats_the_target(@target, before)
   true
 }
 

@@ -30,3 +30,10 @@ test "in the largest batch, each pair counts, goes in and comes out again" {
     }
   }
 }
+
+test "a find lowers the target and moves nobody, but only if it's new and real" {
+  var game = Game(dumplings(3), [upright(1, 0)])
+  expect not game.find(upright(1, 0)) and not game.find(upright(0, 2))
+  expect game.find(upright(2, 1))
+  expect game.target.nest_count() == 1 and game.packing.fits.is_empty()
+}

@@ -14,6 +14,10 @@ var hand = Hand.empty
 // What the page has to say about the last thing that was done.
 pub var remark: Text? = none
 
+// That a find has lowered the target. It outlasts the rest of a drag, a scroll or a held key, which
+// would wipe out a remark before anyone could read it.
+pub var news: Text? = none
+
 // The dolls that the remark points out.
 pub var hinted: List<Int> = []
 
@@ -25,8 +29,11 @@ pub live on_bench: Fitting? = if @hand is :fitting(it) { it } else { none }
 pub fn let_go() {
   @hand = :empty
   @remark = none
+  @news = none
   @hinted = []
 }
+
+pub fn begin_gesture() { @news = none }
 
 // The first nest that's chosen is picked up, and is tried in the second.
 pub fn choose(shell: Int) {
@@ -50,16 +57,32 @@ pub fn drop(landing: Fit?) {
   let_go()
   if landing is some(fit) {
     try_out(fit)
+    unread = copy @news
     close_up()
+    @news = unread
   }
 }
 
 fn try_out(fit: Fit) {
   if fit.outer < fit.inner {
     @hand = :fitting(Fitting(workshop.batch.dolls, fit, known_pose(fit)))
+    count_if_clear()
   } else {
     @remark = refusal(fit)
   }
+}
+
+// A fit is found as soon as the bench shows it.
+fn count_if_clear() {
+  fitting = @on_bench else return
+  if not fitting.is_clear() { return }
+  if workshop.count_fit(fitting.fit) {
+    (inner, outer) = names(fitting.fit)
+    @news = "Nobody knew that {inner} fits in {outer}! You've lowered the fewest found."
+  }
+
+  // Catching up with another tab may have cleared the bench. She stays, unless her place is taken.
+  if not workshop.packing.fits.any(made => made.rivals(fitting.fit)) { @hand = :fitting(fitting) }
 }
 
 fn known_pose(fit: Fit) -> Pose? { workshop.target.pose_for(fit.inner, fit.outer) }
@@ -75,10 +98,16 @@ fn refusal(fit: Fit) -> Text {
 
 fn adjust(change: fn(edit Fitting)) {
   @remark = none
-  if edit @hand is :fitting(it) {
-    was_clear = it.is_clear()
-    change(edit it)
-    if it.is_clear() and not was_clear { sound.play(:clear) }
+  var fitting = @on_bench else return
+  was_clear = fitting.is_clear()
+
+  // The pair may have been found since she came to the bench.
+  fitting.known = known_pose(fitting.fit)
+  change(edit fitting)
+  @hand = :fitting(fitting)
+  if fitting.is_clear() and not was_clear {
+    sound.play(:clear)
+    count_if_clear()
   }
 }
 
@@ -94,15 +123,10 @@ pub fn settle() { adjust(it => it.settle()) }
 
 pub fn close_up() {
   fit = @on_bench?.fit else return
-  outcome = workshop.put(fit)
-  if outcome == :refused { return }
+  if not workshop.put(fit) { return }
   sound.play(if workshop.is_at_target { :best } else { :closed })
   (inner, outer) = names(fit)
-  if outcome == :lowered_target {
-    @remark = "Nobody knew that {inner} fits in {outer}! You've lowered the fewest found."
-  } else if not workshop.is_at_target {
-    @remark = "{inner} is snug inside {outer}. Who's next?"
-  }
+  if not workshop.is_at_target { @remark = "{inner} is snug inside {outer}. Who's next?" }
 }
 
 pub fn ask_for_hint() {

@@ -28,6 +28,7 @@ var listener = Listener()
 
 pub fn press(event: KeyEvent) {
   shortcut = @listener.press(event, if hand.is_empty { at_any_time } else { all }) else return
+  if not event.repeat { hand.begin_gesture() }
   match shortcut {
     :turn(degrees) => hand.turn_by(degrees)
     :move(offset) => hand.move_by(offset)

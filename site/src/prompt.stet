@@ -7,6 +7,7 @@ import ./workshop
 fn name(doll: Int) -> Text { workshop.batch.name(doll) }
 
 fn advice() -> Text {
+  if hand.news is some(news) { return news }
   if hand.remark is some(remark) { return remark }
   if hand.on_bench is some(fitting) {
     (inner, outer) = (name(fitting.fit.inner), name(fitting.fit.outer))
@@ -20,16 +21,21 @@ fn advice() -> Text {
   "Drag a doll onto a larger one, or tap one and then the other."
 }
 
+fn turn(degrees: Int) {
+  hand.begin_gesture()
+  hand.turn_by(degrees)
+}
+
 pub view Prompt() {
   <footer>
     <p id="advice" role="status">{advice()}</p>
     if hand.on_bench is some(fitting) {
       <div>
         <button on.click={hand.let_go()}>"Put back"</button>
-        <button class="icon" aria-label="Turn left" on.click={hand.turn_by(-15)}>
+        <button class="icon" aria-label="Turn left" on.click={turn(-15)}>
           <Icon name={icons.rotate_ccw}/>
         </button>
-        <button class="icon" aria-label="Turn right" on.click={hand.turn_by(15)}>
+        <button class="icon" aria-label="Turn right" on.click={turn(15)}>
           <Icon name={icons.rotate_cw}/>
         </button>
         <button class="go" disabled={not fitting.is_clear()} on.click={hand.close_up()}>

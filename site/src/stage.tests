@@ -1,5 +1,7 @@
 import test_tabs { css, open_tab }
-import ./player { advice, angle, drag_over, hover_over, middle_of, open_batch, pack, pick, score, whole_page }
+import ./player {
+  advice, angle, drag_over, hover_over, middle_of, open_batch, pack, pick, score, whole_page,
+}
 
 with test_tabs
 

@@ -31,6 +31,13 @@ pub fn Target.new(dolls: Dolls, known: [Fit]) -> Target {
   Target { known, packing, bottleneck }
 }
 
+// Works the target out again, if the pair is new.
+pub fn Target.learn(edit self, fit: Fit) {
+  proved require fit.is_real(@packing.dolls.value)
+
+  if not @knows(fit.inner, fit.outer) { self = Target(@packing.dolls, @known + [fit]) }
+}
+
 pub fn Target.nest_count(self) -> Int {
   // The number is that of the placements which can be shown.
   claim result == @packing.nest_count()

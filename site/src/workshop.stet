@@ -32,34 +32,50 @@ pub fn open(number: BatchNumber) {
   @saved.change(it => it.current = number)
 }
 
-fn resume() {
+fn load() {
   @play = @saved.value.resume(@batch)
   @finds = progress(@batch.number).finds
+}
+
+fn resume() {
+  load()
   @history.clear()
   hand.let_go()
 }
 
+// A new find leaves Undo and the bench alone. A lost one can't, since either may rely on it.
 fn follow_other_tab() {
   theirs = progress(@batch.number)
-  if theirs.fits != @packing.fits or theirs.finds != @finds { resume() }
+  if theirs.fits != @packing.fits or not @finds.all(find => theirs.finds.has(find)) {
+    resume()
+  } else if theirs.finds != @finds {
+    load()
+  }
 }
 
 // A tab that was frozen may have missed another's saves. So every change begins with this, or it
 // would be made to old nests, and saved over the other's finds and scores.
 fn catch_up() { @saved.read_again() }
 
-pub type Outcome = refused | closed | lowered_target
-
-pub fn put(fit: Fit) -> Outcome {
+// Saves a fit as found if it's new, and returns true if that lowered the target.
+pub fn count_fit(fit: Fit) -> Bool {
   catch_up()
-  before = copy @packing.fits
   fewest = @target.nest_count()
-  is_find = not @target.knows(fit.inner, fit.outer)
-  if not @play.put(fit) { return :refused }
-  if is_find { @finds.push(fit) }
+  if not @play.find(fit) { return false }
+  @finds.push(fit)
+  save(progress_now())
+  @target.nest_count() < fewest
+}
+
+// Returns false if the rules don't allow it.
+pub fn put(fit: Fit) -> Bool {
+  // The bench has counted it, but the saved finds may have been lost since.
+  _ = count_fit(fit)
+  before = copy @packing.fits
+  if not @play.put(fit) { return false }
   @history.record(before)
   finish_change()
-  if @target.nest_count() < fewest { :lowered_target } else { :closed }
+  true
 }
 
 pub fn take_out(doll: Int) {

@@ -1,9 +1,12 @@
 import json
 import test_tabs { css, open_tab }
+import ./doll { Pose }
 import ./player { advice, listed_nests, open_batch, pack, pick, score, try_in, turn_until_clear }
 import ./samples { upright }
 
 with test_tabs
+
+const cleo_in_bruna = Fit { inner: 2, outer: 1, pose: Pose { y: 128, angle: 352 } }
 
 test "a doll who's taken out keeps her contents, and each step can be undone" {
   tab = open_tab("/")
@@ -79,6 +82,22 @@ test "a tab that slept while the nests changed makes its next move on the new on
   kept = json.decode<Ledger>(tab.stored(:local, "odd-dolls") else "").progress(1)
   expect kept.fits.size == Int(is_kept) and kept.fits.all(fit => fit == upright(2, 0))
   expect kept.best_sent == 1
+}
+
+test "in a tab that slept, a doll who comes clear stays on the bench unless her place is taken" {
+  set_time_limit(120s)
+  (packed, stays) = each((upright(2, 0), false), (cleo_in_bruna, true))
+  tab = open_tab("/")
+  try_in(tab, "Bruna", "Agata")
+  var elsewhere = Ledger {}
+  elsewhere.batches[1] = Progress { fits: [packed] }
+  tab.store(:local, "odd-dolls", json.encode(elsewhere), is_heard: false)
+  for _ in 0..24 {
+    if score(tab)[0] == "3" { tab.click("Turn right") }
+  }
+
+  expect score(tab)[0] == "2" and tab.count(css("#bench.clear")) == Int(stays)
+  expect tab.count(css("#bench")) == Int(stays)
 }
 
 test "taking out a doll who's already out leaves nothing to undo" {
