@@ -1,5 +1,5 @@
-import test_tabs { css, open_tab }
-import ./player { open_batch, score }
+import test_tabs { BrowserTab, css, open_tab }
+import ./player { open_batch, score, try_in }
 
 with test_tabs
 
@@ -28,4 +28,45 @@ test "a freshly cast batch comes with a packing that meets its target" {
   expect tab.count(css(".crate li")) == 3 and tab.count(css(".crate .doll")) == 9
   tab.click("Pack them this way")
   expect score(tab) == ["3", "3"]
+}
+
+// What the open order book lists after the chosen batches.
+fn others_listed(tab: BrowserTab) -> List<Text> { tab.texts(css(".order"))[8..] }
+
+fn send_the_fewest(tab: BrowserTab) {
+  tab.click("Show fewest")
+  tab.click("Pack them this way")
+  tab.click("Send them off")
+  tab.click("Back to the shelves")
+}
+
+test "cast batches that were sent are listed in order, and pressing one opens it" {
+  set_time_limit(180s)
+  tab = open_tab("/")
+  open_batch(tab, 10)
+  tab.click("Send off 12 nests")
+  tab.click("Keep packing")
+  open_batch(tab, 9)
+  send_the_fewest(tab)
+  open_batch(tab, 11)
+  tab.reload()
+  tab.click("Batches")
+  expect others_listed(tab) == ["Batch 9 sent in 3 ★", "Batch 10 sent in 12"]
+  tab.click(css(".order", showing: "Batch 9"))
+  expect tab.texts(css(".eyebrow")) == ["Batch 9 · 9 dolls"] and score(tab) == ["3", "3"]
+}
+
+test "a star is lost when a find lowers the target" {
+  set_time_limit(180s)
+  tab = open_tab("/")
+  open_batch(tab, 817)
+  send_the_fewest(tab)
+  tab.click("Batches")
+  expect others_listed(tab) == ["Batch 817 sent in 4 ★"]
+  tab.click("Close")
+  tab.click("Unpack all")
+  try_in(tab, "Rosa", "Olga")
+  tab.click("Put back")
+  tab.click("Batches")
+  expect others_listed(tab) == ["Batch 817 sent in 4"]
 }
