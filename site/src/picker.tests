@@ -1,4 +1,7 @@
+import json
+import random
 import test_tabs { BrowserTab, css, open_tab }
+import ./ledger { Ledger, Progress }
 import ./player { open_batch, score, try_in }
 
 with test_tabs
@@ -69,4 +72,34 @@ test "a star is lost when a find lowers the target" {
   tab.click("Put back")
   tab.click("Batches")
   expect others_listed(tab) == ["Batch 817 sent in 4"]
+}
+
+// The saves are in no order, and some are of batches that weren't sent or don't exist.
+test "every score that's saved is shown once, in order, with a star just for the fewest" {
+  set_time_limit(180s)
+  count = each(0, 1, 20, 600)
+  var rng = random.new(count), ledger = Ledger {}
+  edges: List<Int> = if count > 1 { [10_000, 9999, 9, 8, 1, 0, -3] } else { [] }
+  for number in edges + List.filled_by(count, _ => rng.between(1, last_batch)) {
+    is_sent = edges.has(number) or rng.chance(0.8)
+    best_sent: Int? = if is_sent { rng.between(3, 5) } else { none }
+    ledger.batches[number] = Progress { fewest: rng.between(3, 4), best_sent }
+  }
+
+  var expected = List<Text>()
+  for number in 1..=9999 {
+    saved = ledger.batches.get(number) else continue
+    best = saved.best_sent else continue
+    expected.push("{number}: {best}{if best > saved.fewest { "" } else { " ★" }}")
+  }
+
+  tab = open_tab("/")
+  tab.store(:local, "odd-dolls", json.encode(ledger))
+  tab.click("Batches")
+  shown = tab.texts(css(".order")).filter_map(card => {
+    number = try card.replace(".", "").words().list().first_where(word => word.to_int() is not none)
+    "{number}: {try card.cut_text("sent in ").1}"
+  })
+
+  expect shown == expected
 }
