@@ -1,6 +1,6 @@
 // What's kept in the browser. Nothing in it is trusted, so each fit is tried again as it's loaded.
 import json { Json }
-import ./batch { Batch, BatchNumber }
+import ./batch { Batch, BatchNumber, last_batch }
 import ./game { Game }
 import ./packing { Fit, is_legal }
 import ./search { find_fits }
@@ -39,6 +39,24 @@ pub fn Ledger.progress(self, number: BatchNumber) -> Progress {
   }
 
   @batches.get(number) else Progress {}
+}
+
+// The batches that have been sent, from this number on.
+pub fn Ledger.sent_from(self, first: BatchNumber) -> List<BatchNumber> {
+  claim every number in 1..=last_batch {
+    result.has(number) == (number >= first and @batches.get(number)?.best_sent is not none)
+  }
+
+  claim every later in 0..result.size {
+    every earlier in 0..later { result[earlier] < result[later] }
+  }
+
+  var sent = List<BatchNumber>()
+  for number in first..=last_batch {
+    if @batches.get(number) is some(saved) and saved.best_sent is not none { sent.push(number) }
+  }
+
+  sent
 }
 
 pub fn Ledger.resume(self, batch: Batch) -> Game {

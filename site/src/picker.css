@@ -7,11 +7,19 @@
 small { color: #7a6547 }
 .star { color: #b87a00 }
 
-form { display: flex; flex-flow: row wrap; align-items: end; gap: 8px; margin-top: 12px }
+h3 { margin: 10px 0 0; font: 700 1.15rem var(--font-heading) }
+.orders.others { grid-template-columns: repeat(auto-fill, minmax(6rem, 1fr)); margin: 8px 0 0 }
+.others .order { gap: 0; padding: 6px }
+
+/* The field stays in sight however long the book is, and doesn't cover a card that gets the focus. */
+form { position: sticky; inset-block: -24px; display: flex; flex-flow: row wrap; align-items: end; gap: 8px; margin: 0; padding: 12px 0; background: var(--paper) }
+.order { scroll-margin-block: 6rem }
 form button { align-self: end }
 input { width: 8rem }
 
+/* The pictures go beside the words, which leaves room to see that there are other batches below. */
 @media (width <= 600px) {
   .orders { grid-template-columns: 1fr 1fr }
-  .order svg { width: 48px; height: 48px }
+  .order:has(svg) { display: grid; grid-template-columns: 36px 1fr; align-content: center; gap: 0 6px; padding: 6px; line-height: 1.25; text-align: start }
+  .order svg { grid-row: span 2; width: 36px; height: 48px; margin: 0 }
 }

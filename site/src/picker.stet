@@ -3,10 +3,12 @@ import widgets/dialog { Dialog }
 import ./batch { Batch, BatchNumber, last_batch }
 import ./catalog { catalog }
 import ./figures { PaintedDoll }
+import ./ledger { Progress }
 import ./workshop
 
 pub view Picker(on.close) {
   var number: BatchNumber? = (workshop.batch.number + 1).clamp(catalog.size + 1, last_batch)
+  live others = workshop.sent_from(catalog.size + 1)
 
   fn open(chosen: BatchNumber) {
     if chosen != workshop.batch.number { workshop.open(chosen) }
@@ -27,6 +29,13 @@ pub view Picker(on.close) {
       <button disabled={@number is none}>"Open"</button>
       <button type="button" class="end" on.click={on.close()}>"Close"</button>
     </form>
+    // These come after the field, so that nobody has to tab through them to reach it.
+    if not @others.is_empty() {
+      <h3>"Other batches that you've sent"</h3>
+      <div class="orders others">
+        for other in @others { <SentCard number={other} on.choose={open(other)}/> }
+      </div>
+    }
   </Dialog>
 }
 
@@ -45,12 +54,25 @@ view OrderCard(number: BatchNumber, on.choose) {
     <b>"{number}. {@batch.title}"</b>
     <small>
       "{@batch.size()} dolls"
-      if @progress.best_sent is some(best) {
-        ", sent in {best}"
-        if best <= @progress.fewest {
-          <span class="star" role="img" aria-label="the fewest found">" ★"</span>
-        }
-      }
+      if @progress.best_sent is not none { ", " }
+      <BestScore progress={@progress}/>
     </small>
   </button>
+}
+
+// It has no picture, since casting a batch takes about a second.
+view SentCard(number: BatchNumber, on.choose) {
+  <button class="plain order" aria-current={number == workshop.batch.number} on.click={on.choose()}>
+    <b>"Batch {number}"</b>
+    <small><BestScore progress={workshop.progress(number)}/></small>
+  </button>
+}
+
+view BestScore(progress: Progress) {
+  if progress.best_sent is some(best) {
+    "sent in {best}"
+    if best <= progress.fewest {
+      <span class="star" role="img" aria-label="the fewest found">" ★"</span>
+    }
+  }
 }

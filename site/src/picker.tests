@@ -1,6 +1,6 @@
 import json
 import random
-import test_tabs { BrowserTab, css, open_tab }
+import test_tabs { BrowserTab, css, open_tab, wait }
 import ./ledger { Ledger, Progress }
 import ./player { open_batch, score, try_in }
 
@@ -102,4 +102,32 @@ test "every score that's saved is shown once, in order, with a star just for the
   })
 
   expect shown == expected
+}
+
+fn send_all_elsewhere(tab: BrowserTab, last: Int) {
+  var ledger = Ledger {}
+  for number in 9..=last {
+    ledger.batches[number] = Progress { fewest: 3, best_sent: 3 + number % 2 }
+  }
+
+  tab.store(:local, "odd-dolls", json.encode(ledger))
+}
+
+test "the field for a number stays in sight and before the list, with hundreds listed" {
+  set_time_limit(180s)
+  (width, height) = each((1280, 800), (390, 800), (800, 390))
+  tab = open_tab("/")
+  tab.resize(width, height)
+  send_all_elsewhere(tab, 500)
+  tab.click("Batches")
+  for card in [".orders:not(.others) > :first-child", ".others > :last-child"] {
+    tab.focus(css(card))
+    wait(1s)
+    (sheet, field) = (tab.bounding_box(css("dialog")), tab.bounding_box("Batch number"))
+    expect sheet.y <= field.y and field.y + field.height <= sheet.y + sheet.height
+    expect not tab.overflows_horizontally(css("dialog"))
+  }
+
+  tab.press_in(css(".orders:not(.others) > :last-child"), "tab")
+  expect tab.is_focused("Batch number")
 }

@@ -26,6 +26,8 @@ pub fn next_hint() -> Hint? { hint_for(@play) }
 
 pub fn progress(number: BatchNumber) -> Progress { @saved.value.progress(number) }
 
+pub fn sent_from(first: BatchNumber) -> List<BatchNumber> { @saved.value.sent_from(first) }
+
 pub fn open(number: BatchNumber) {
   @batch = Batch(number)
   resume()
