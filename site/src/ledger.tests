@@ -25,3 +25,30 @@ test "the page says that a save couldn't be read, keeps its text, and can be pla
   expect score(tab) == ["2", "1"] and not tab.is_visible(notice)
   expect tab.stored(:local, "odd-dolls.unread") == cut_short
 }
+
+const whole_save = `{"current":2,"batches":[[2,{"fits":[],"finds":[],"fewest":2,"best_sent":3}]]}`
+
+test "a save either comes back or gets the notice, and a first visit gets none" {
+  set_time_limit(180s)
+  cut_short = List.filled_by(8, i => Text(whole_save[..i * 11]))
+  wrong = ["null", "[]", "dolls", `{"current":0}`, whole_save.replace("3", `"three"`)]
+  tab = open_on(none)
+  expect not tab.is_visible(notice)
+  for text in cut_short + wrong + [whole_save] {
+    tab.store(:local, "odd-dolls", text)
+    tab.reload()
+    expect tab.is_visible(notice) == (text != whole_save)
+    expect score(tab) == if text == whole_save { ["4", "2"] } else { ["3", "1"] }
+  }
+}
+
+test "the notice is in plain sight, and covers no doll" {
+  set_time_limit(120s)
+  (width, height) = each((1280, 800), (390, 800), (800, 390))
+  tab = open_on("dolls")
+  tab.resize(width, height)
+  box = tab.bounding_box(role(:alert))
+  expect box.y >= 0.0 and box.y + box.height <= F64(height)
+  expect box.x >= 0.0 and box.x + box.width <= F64(width)
+  expect not tab.bounding_boxes(css(".nest")).any(nest => nest.overlaps(box))
+}
