@@ -23,6 +23,8 @@ dd { margin: 0; font: 700 2rem/1 var(--font-heading); font-variant-numeric: lini
 #fewest { color: var(--gold) }
 .matched #yours, .matched #fewest { color: var(--clear) }
 
+.notice { align-self: center; margin: 6px 12px 0; padding: 6px 14px; border-radius: var(--radius); background: var(--gold); color: var(--ink); font-weight: 700; text-align: center }
+
 .room { position: relative; flex: 1; overflow: hidden }
 .shelves { position: absolute; inset: 0; transition: opacity 0.25s }
 .shelves[inert] { opacity: 0.16 }

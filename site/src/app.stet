@@ -22,6 +22,11 @@ view Page() {
         <h1>"Dolls Inside " <em>"Odd"</em> " Dolls"</h1>
         <Score/>
       </header>
+      if workshop.is_save_unreadable {
+        <p class="notice" role="alert">
+          "Your saved progress couldn't be read, so every batch starts afresh."
+        </p>
+      }
       <div class="room">
         <div class="shelves" inert={hand.on_bench is not none}><Stage/></div>
         if hand.on_bench is some(fitting) { <Bench fitting={fitting}/> }

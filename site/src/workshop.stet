@@ -22,6 +22,9 @@ pub live target = @play.target
 pub live is_at_target = @play.spare_nests() == 0
 pub live can_undo = @history.can_undo()
 
+// This lasts until the next save, which first copies the old text to "odd-dolls.unread".
+pub live is_save_unreadable = @saved.is_unreadable
+
 pub fn next_hint() -> Hint? { hint_for(@play) }
 
 pub fn progress(number: BatchNumber) -> Progress { @saved.value.progress(number) }
