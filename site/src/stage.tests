@@ -1,4 +1,4 @@
-import test_tabs { css, open_tab }
+import test_tabs { BrowserTab, css, open_tab }
 import ./player {
   advice, angle, drag_over, hover_over, middle_of, open_batch, pack, pick, score, whole_page,
 }
@@ -93,4 +93,23 @@ test "a doll who's packed away between the press and the drag isn't picked up" {
   tab.press("ctrl+z")
   hover_over(tab, 0)
   expect tab.count(css(".carried")) == 0 and score(tab) == ["2", "1"]
+}
+
+const empty_wall = (20.0, 120.0)
+
+fn touch(tab: BrowserTab, spot: (F64, F64), finger: Int) {
+  tab.finger_down(whole_page, spot.0, spot.1, finger: finger)
+}
+
+fn slide_to(tab: BrowserTab, spot: (F64, F64), finger: Int) {
+  tab.finger_move(whole_page, spot.0, spot.1, finger: finger)
+}
+
+test "a second finger on the wall doesn't cancel a drag that hasn't started" {
+  tab = open_tab("/")
+  touch(tab, middle_of(tab, 2), 1)
+  touch(tab, empty_wall, 2)
+  slide_to(tab, middle_of(tab, 0), 1)
+  tab.finger_up()
+  expect score(tab) == ["2", "1"]
 }
