@@ -1,6 +1,7 @@
 import test_tabs { BrowserTab, css, open_tab }
 import ./player {
-  advice, angle, drag_over, hover_over, middle_of, open_batch, pack, pick, score, whole_page,
+  advice, angle, drag_over, hover_over, listed_nests, middle_of, open_batch, pack, pick, score,
+  whole_page,
 }
 
 with test_tabs
@@ -112,4 +113,70 @@ test "a second finger on the wall doesn't cancel a drag that hasn't started" {
   slide_to(tab, middle_of(tab, 0), 1)
   tab.finger_up()
   expect score(tab) == ["2", "1"]
+}
+
+type Meddling = rest | tap | drag_and_lift
+
+test "the finger that's on a doll first keeps her, whatever another does and whenever" {
+  set_time_limit(300s)
+  meddling = each(Meddling.all)
+  is_moving = each(false, true)
+  tab = open_tab("/")
+  (agata, bruna, cleo) = (middle_of(tab, 0), middle_of(tab, 1), middle_of(tab, 2))
+  for spot in [empty_wall, bruna, (cleo.0, cleo.1 + 30.0)] {
+    touch(tab, cleo, 1)
+    if is_moving { slide_to(tab, (cleo.0, cleo.1 - 40.0), 1) }
+    touch(tab, spot, 2)
+    if meddling == :drag_and_lift { slide_to(tab, agata, 2) }
+    if meddling != :rest { tab.finger_up(finger: 2) }
+    expect score(tab) == ["3", "1"] and tab.count(css("#bench, .nest[aria-pressed=true]")) == 0
+
+    slide_to(tab, agata, 1)
+    tab.finger_up()
+    if meddling == :rest { tab.finger_up(finger: 2) }
+    expect listed_nests(tab) == ["Agata Cleo", "Bruna"]
+    tab.click("Undo")
+  }
+}
+
+test "a finger that rests on the wall first doesn't stop another from taking a doll" {
+  tab = open_tab("/")
+  touch(tab, empty_wall, 1)
+  touch(tab, middle_of(tab, 2), 2)
+  slide_to(tab, middle_of(tab, 0), 2)
+  tab.finger_up(finger: 2)
+  expect score(tab) == ["2", "1"]
+}
+
+test "the mouse can't choose a doll while a finger is on one" {
+  tab = open_tab("/")
+  touch(tab, middle_of(tab, 2), 1)
+  pick(tab, "Bruna")
+  expect tab.count(css(".nest[aria-pressed=true]")) == 0
+  slide_to(tab, middle_of(tab, 0), 1)
+  tab.finger_up()
+  expect listed_nests(tab) == ["Agata Cleo", "Bruna"]
+}
+
+test "a pointer that's lifted away from the shelves after its doll has gone holds nothing up" {
+  set_time_limit(120s)
+  tab = open_tab("/")
+  pack(tab, "Cleo", "Bruna")
+  tab.click("Take out Cleo")
+  if each(true, false) {
+    touch(tab, middle_of(tab, 2), 1)
+    tab.press("ctrl+z")
+    slide_to(tab, (1100.0, 400.0), 1)
+    tab.finger_up()
+  } else {
+    hover_over(tab, 2)
+    tab.pointer_down()
+    tab.press("ctrl+z")
+    tab.point_at(whole_page, 1100.0, 400.0)
+    tab.pointer_up()
+  }
+
+  touch(tab, middle_of(tab, 1), 2)
+  slide_to(tab, middle_of(tab, 0), 2)
+  expect advice(tab) == "Drop Bruna on a larger doll."
 }
