@@ -28,6 +28,8 @@ fn spot_of(event: PointerEvent) -> Vec {
 }
 
 fn grab(event: PointerEvent) {
+  // The pointer that's on a doll first keeps her until it's lifted.
+  if @press is some(held) and held.id != event.id { return }
   if event.button != 0 or hand.carried is not none { return }
   @was_dragged = false
   start = spot_of(event)
@@ -61,15 +63,20 @@ fn release(event: PointerEvent, onto: Fit?) {
   if hand.carried is not none { hand.drop(onto) }
 }
 
+// The whole page passes these on, since a press that was never ended would lock out other pointers.
+// The shelves don't hear of one whose nest has gone, if it's lifted somewhere else.
+pub fn abandon(event: PointerEvent) { release(event, none) }
+
 fn spin(event: PointerEvent) {
   if hand.carried is none { return }
   event.prevent_default()
   hand.turn_by(pointer.wheel_degrees(event))
 }
 
-// The browser sends a click at the end of a drag too. One with no count is a screen reader's.
+// The browser sends a click at the end of a drag too, and for a second pointer while the first is
+// on a doll. One with no count is a screen reader's.
 fn tap(event: PointerEvent, shell: Int) {
-  if event.click_count == 0 or not @was_dragged { hand.choose(shell) }
+  if event.click_count == 0 or (not @was_dragged and @press is none) { hand.choose(shell) }
 }
 
 pub view Stage() {
@@ -83,7 +90,6 @@ pub view Stage() {
     on.pointerdown={grab(event)}
     on.pointermove={pull(event)}
     on.pointerup={release(event, @landing)}
-    on.pointercancel={release(event, none)}
     on.wheel={spin(event)}
   >
     for i, top in room.layout.boards key i { <Board top={top}/> }
