@@ -16,7 +16,12 @@ task show_each_batch {
 }
 
 view Page() {
-  <div class="page light" on.keydown={keys.press(event)} on.pointerup={stage.abandon(event)} on.pointercancel={stage.abandon(event)}>
+  <div
+    class="page light"
+    on.keydown={keys.press(event)}
+    on.pointerup={stage.abandon(event)}
+    on.pointercancel={stage.abandon(event)}
+  >
     <main id="workshop">
       <header>
         <h1>"Dolls Inside " <em>"Odd"</em> " Dolls"</h1>

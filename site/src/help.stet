@@ -1,10 +1,10 @@
 // The dialog that explains the game.
-import widgets/dialog { Dialog }
 import widgets/shortcuts
 import ./keys
+import ./paper { Paper }
 
 pub view Help(on.close) {
-  <Dialog class="sheet-of-paper" aria-labelledby="help-title" on.close={on.close()}>
+  <Paper aria-labelledby="help-title" on.close={on.close()}>
     <h2 id="help-title" tabindex="-1" autofocus>"How to play"</h2>
     <p>
       "The molds have warped, but the dolls still have to go. Send them in as few nests as you can."
@@ -34,5 +34,5 @@ pub view Help(on.close) {
       </div>
     </div>
     <footer><button class="primary" on.click={on.close()}>"Back to the shelves"</button></footer>
-  </Dialog>
+  </Paper>
 }

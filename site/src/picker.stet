@@ -1,9 +1,9 @@
 // The dialog that chooses a batch.
-import widgets/dialog { Dialog }
 import ./batch { Batch, BatchNumber, last_batch }
 import ./catalog { catalog }
 import ./figures { PaintedDoll }
 import ./ledger { Progress }
+import ./paper { Paper }
 import ./workshop
 
 pub view Picker(on.close) {
@@ -15,7 +15,7 @@ pub view Picker(on.close) {
     on.close()
   }
 
-  <Dialog class="sheet-of-paper" aria-labelledby="picker-title" on.close={on.close()}>
+  <Paper aria-labelledby="picker-title" on.close={on.close()}>
     <h2 id="picker-title">"The order book"</h2>
     <div class="orders">
       for i in 0..catalog.size { <OrderCard number={i + 1} on.choose={open(i + 1)}/> }
@@ -36,7 +36,7 @@ pub view Picker(on.close) {
         for other in @others { <SentCard number={other} on.choose={open(other)}/> }
       </div>
     }
-  </Dialog>
+  </Paper>
 }
 
 view OrderCard(number: BatchNumber, on.choose) {

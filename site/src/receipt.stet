@@ -1,8 +1,8 @@
 // The dialog that compares a batch that's been sent off with the target.
-import widgets/dialog { Dialog }
 import ./batch { last_batch }
 import ./crate { Crate }
 import ./game { Game }
+import ./paper { Paper }
 import ./workshop
 
 fn nests(count: Int) -> Text { count.with_noun("nest", "nests") }
@@ -17,7 +17,7 @@ pub view Receipt(sent: Game, on.close, on.show_fewest) {
     on.close()
   }
 
-  <Dialog class="sheet-of-paper" aria-labelledby="receipt-title" on.close={on.close()}>
+  <Paper aria-labelledby="receipt-title" on.close={on.close()}>
     <header>
       <div>
         <h2 id="receipt-title">"{workshop.batch.size()} dolls sent in {nests(@yours)}"</h2>
@@ -44,5 +44,5 @@ pub view Receipt(sent: Game, on.close, on.show_fewest) {
       </button>
       <button class.primary={@is_best} autofocus={@is_best} on.click={go_on()}>"Next batch"</button>
     </footer>
-  </Dialog>
+  </Paper>
 }

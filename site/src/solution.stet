@@ -1,7 +1,7 @@
 // Shows the placements that the target's number comes from.
-import widgets/dialog { Dialog }
 import ./crate { Crate }
 import ./doll { Angle }
+import ./paper { Paper }
 import ./workshop
 
 fn describe(angle: Angle) -> Text {
@@ -18,7 +18,7 @@ expect describe(35) == "turned 35° right" and describe(270) == "turned 90° lef
 pub view Solution(on.close) {
   live best = workshop.target.packing
 
-  <Dialog class="sheet-of-paper" aria-labelledby="solution-title" on.close={on.close()}>
+  <Paper aria-labelledby="solution-title" on.close={on.close()}>
     <h2 id="solution-title">"The fewest found: {@best.nest_count().with_noun("nest", "nests")}"</h2>
     <p>
       "No choice among the {workshop.target.known.size} pairs that are known to fit does better. "
@@ -44,5 +44,5 @@ pub view Solution(on.close) {
       </button>
       <button class="primary" autofocus on.click={on.close()}>"Back to the shelves"</button>
     </footer>
-  </Dialog>
+  </Paper>
 }
