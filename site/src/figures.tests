@@ -49,3 +49,13 @@ test "each of the target's placements is drawn clear of the wall, at the angle t
     expect clears(hollow, corners_of(host.cut('Z').0))
   }
 }
+
+test "batch 8, packed as Show fewest has it, shows one face in each nest" {
+  set_time_limit(120s)
+  tab = open_tab("/")
+  open_batch(tab, 8)
+  tab.click("Show fewest")
+  expect tab.count(css(".crate .skin")) == 4
+  tab.click("Pack them this way")
+  expect tab.count(css("#shelves .skin")) == 4
+}
