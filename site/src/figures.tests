@@ -1,6 +1,6 @@
 import test_tabs { BrowserTab, css, open_tab }
 import ./geometry { Point, clears }
-import ./player { open_batch }
+import ./player { drag_over, open_batch, pack }
 
 with test_tabs
 
@@ -58,4 +58,32 @@ test "batch 8, packed as Show fewest has it, shows one face in each nest" {
   expect tab.count(css(".crate .skin")) == 4
   tab.click("Pack them this way")
   expect tab.count(css("#shelves .skin")) == 4
+}
+
+// Whatever is drawn in an open doll's hollow lies behind the doll who's in it.
+fn expect_plain_hollows(tab: BrowserTab, place: Str, count: Int) {
+  expect tab.count(css("{place} .open")) == count
+  expect tab.count(css("{place} .open > .hollow")) == count
+  expect tab.count(css("{place} .open :not(.hollow, .wall, .beads)")) == 0
+}
+
+test "wherever one doll is drawn in another, there's only a plain hollow behind her" {
+  set_time_limit(180s)
+  tab = open_tab("/")
+  open_batch(tab, 3)
+  tab.click("Show fewest")
+  expect_plain_hollows(tab, ".crate", 4)
+  tab.click("Pack them this way")
+  expect_plain_hollows(tab, "#shelves", 4)
+  tab.click("Send them off")
+  expect_plain_hollows(tab, ".crate", 4)
+
+  tab.press("escape")
+  open_batch(tab, 1)
+  pack(tab, "Cleo", "Bruna")
+  drag_over(tab, 1, 0)
+  expect_plain_hollows(tab, "#nest-0", 1)
+  expect_plain_hollows(tab, ".carried", 1)
+  tab.pointer_up()
+  expect_plain_hollows(tab, "#bench", 2)
 }
