@@ -16,8 +16,7 @@
 /* The lines round a doll are thin, so that they don't hide the gap that she has to leave. */
 .wall, .contour { fill-rule: evenodd; stroke: var(--line); stroke-width: 7 }
 .wall, .scarf, .petal { fill: var(--scarf) }
-.hollow { fill: #f7e8c8 }
-.faded { opacity: 0.32 }
+.hollow { fill: color-mix(in srgb, var(--scarf) 24%, #fff) }
 .dress { fill: var(--dress) }
 .contour, .beads, .braid, .shine, .halo, .pen { fill: none }
 

@@ -43,17 +43,12 @@ pub view Nest(
   }
 }
 
-// Her paintwork shows faintly at the back of her hollow.
+// Her hollow is one plain shade of her wall, so that whoever is in it stands out.
 pub view OpenDoll(batch: Batch, doll: Int) {
   live art = Artwork(batch.doll(doll))
 
   <g class="doll open paint-{batch.paint(doll)}" data-name={batch.name(doll)}>
     <path class="hollow" d={@art.outline}/>
-    <g class="faded">
-      <path class="dress" d={@art.outline}/>
-      <path class="scarf" d={@art.hem + @art.scarf}/>
-      <g transform={@art.face}><Face mood={:happy} gaze={Vec {}}/></g>
-    </g>
     <path class="wall" d={@art.outline + @art.hollow}/>
     <path class="beads" d={@art.rim}/>
   </g>
