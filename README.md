@@ -9,14 +9,6 @@ It's a page of HTML and SVG, written in Stet. Stet's pages are experimental, and
     stet test           # runs the tests, some of them in Chromium
     stet release        # writes the site to site/dist
 
-## Open questions for the owner
-
-1. **Should a fit count as found as soon as she's clear on the bench?** Today it counts once she's closed up. In batch 817 the bench says that Rosa clears Olga, but if she's put back, the fewest found stays at 4 though 3 is possible.
-2. **Should the target come from a finer search?** A search of every degree found pairs that this one misses in 19 of the first 200 batches, though no lower target there. Batch 817's is one too high until a player finds the pair. A finer search would make batches slower to open.
-3. **Where should a cast batch's best score show?** It's saved, but the order book only lists batches 1 to 8.
-4. **Should the page say when its save can't be read?** Today every batch starts afresh without a word. The old text is kept in the browser, but the page has no way to bring it back.
-5. **Should each tab remember its own batch?** Today a reload opens the batch that was last opened in any tab.
-
 ## How to play
 
 1. Drag a doll onto a larger one, or tap one and then the other. If she fits as she's dropped, she goes straight in.
@@ -24,7 +16,7 @@ It's a page of HTML and SVG, written in Stet. Stet's pages are experimental, and
 3. Mind who's left over. To take a doll out again, press her name on the packing slip.
 4. Send the batch off, to compare your nests with the fewest found.
 
-**Hint** suggests one move, and **Show fewest** shows every placement behind the target. Nests and best scores are kept in the browser, and using help costs nothing.
+**Hint** suggests one move, and **Show fewest** shows every placement behind the target. Nests and best scores are kept in the browser, and using help costs nothing. **Batches** opens the order book, which has the eight chosen batches and then every other that has been sent. A best score has a star while it matches the fewest found.
 
 ## The rules, and what's proved
 
@@ -33,9 +25,10 @@ It's a page of HTML and SVG, written in Stet. Stet's pages are experimental, and
 | Each doll directly holds at most one other, and belongs to exactly one nest. | No doll directly holds two or is held by two. Each is listed once, in exactly one nest, and each nest is listed from the outside in. The count of nests is the length of that list. | Drawing and naming the nests. |
 | A doll goes in only when her whole outline clears the inner wall. | Every packed doll has passed the fit test. She passes just when, turned and moved, all of her corners are inside the other's inner wall and none of her edges has a point in common with it. From a point that's called inside, no route leads away without meeting the wall. Turning keeps her size to one part in 65,536, before each corner is rounded to a tenth of a millimeter. | Shaping the two walls from a mold, that an angle is that many degrees, and that she's drawn where she was tried. |
 | A move that the rules allow is never refused. | The game lets a free doll into any empty hollow that she fits, if its doll comes earlier in the batch, which is in order of area. Any doll can be taken out, and nobody else moves. Repacking, which Undo uses, gives exactly the nests asked for if they keep the rules. The bench has an edge to mark in red just when she doesn't fit. | Measuring an area, and turning a tap, a drag or a key into the right move. |
+| Any pair that the target counts can be fitted by turning alone. | The target has a pose that fits for each of its pairs. Given that pose, she clears at its angle wherever she was slid. A turn that reaches the angle ends with her clear, and one that leaves her stuck has gone its whole way, so a full circle can't miss. Letting go within four degrees of it clears her. | Handing the bench that pose, and turning the buttons, keys, wheel and ring into degrees. |
 | The target always comes with placements that can be shown. | The target is stored as a set of placements, which keeps the first two rules. Each of them is a known fit, and every known fit has passed the fit test. | Drawing and describing them. |
-| The target is the fewest nests under the fits that have been found. | No packing of the known pairs has fewer nests. Those pairs include all that the search finds, each saved find that really fits, and each pair that the player closes up, and no move loses one. So the player never has fewer nests than the target. | The matching that picks the placements. Its answer is checked on every call, and it would panic sooner than give a wrong target. Tests run that check on every set of pairs among six dolls, and on random ones among twelve. How much the search finds is only tested too, and so is saving a find. |
-| Nests and best scores are kept. | Saved nests that keep the rules come back exactly, given the same dolls. Sending a batch again never makes its best score worse. | Writing to the browser's storage and reading it, keeping two tabs in step, and showing the scores on the receipt and in the order book. |
+| The target is the fewest nests under the fits that have been found. | No packing of the known pairs has fewer nests. Those pairs include all that the search finds, each saved find that really fits, each fit that the bench reports, and each pair that the player closes up, and no move loses one. So the player never has fewer nests than the target. A find changes no nest, and never raises the target. | The matching that picks the placements. Its answer is checked on every call, and it would panic sooner than give a wrong target. Tests run that check on every set of pairs among six dolls, and on random ones among twelve. How much the search finds is only tested too, and so are reporting each fit that the bench shows clear, and saving it. |
+| Nests and best scores are kept. | Saved nests that keep the rules come back exactly, given the same dolls. Sending a batch again never makes its best score worse. The list for the order book has just the batches that were sent, once each and in order. | Writing to the browser's storage and reading it, saying when it can't be read, keeping two tabs in step, and showing the scores and stars on the receipt and in the order book. |
 | A batch's number always gives the same dolls. | Nothing. | Thirty batches are pinned corner by corner, among them the eight chosen ones. The rest come from the same code. |
 | A hint leads toward the target. | A hint is a move that the rules allow. | That there is one until the target is met, and that following them meets it. |
 
@@ -45,10 +38,13 @@ The proofs stop at the files that have no vars or views, and say nothing about a
 
 - A doll is a polygon with 96 corners, in whole tenths of a millimeter, and turns by whole degrees. Touching the wall doesn't clear it. She can't be flipped over.
 - A doll only goes in one of larger area, and one who's dropped on a nest is tried in its innermost doll.
-- The search can miss a tight fit, so the target may not be the true fewest. If the player closes up such a pair, it's remembered, and the target is worked out again with it.
+- The search starts from 18 angles and can miss a tight fit, so the target may not be the true fewest. A search of every degree finds more pairs in 19 of the first 200 batches, though no lower target there. Batch 817's is one too high until a player finds Rosa in Olga.
+- A fit is found as soon as the bench shows her clear. It's saved, and the target is worked out again with it, which leaves the nests and Undo alone. If the target drops, the page says so until the next press or drag.
+- The first finger on a doll keeps her until it's lifted.
 - A batch can be sent at any time, and stays on the shelves to be improved. Its receipt shows it as it was sent.
 - In batches 2 to 8, giving the largest hollow the largest doll that fits strands somebody. Later batches try to lay that trap, but only about a quarter manage it, and take about a second to cast.
-- Two tabs on one batch share its nests, finds and best score, and a change to the nests or finds in one clears the other's Undo. If two tabs save within a few milliseconds, even on different batches, one change may be lost.
+- Two tabs on one batch share its nests, finds and best score, and a change to the nests in one clears the other's Undo. If two tabs save within a few milliseconds, even on different batches, one change may be lost. A reload opens the batch that was last opened in any tab.
+- If the save can't be read, every batch starts afresh, and a notice says so until the next save. That save first copies the old text to the key `odd-dolls.unread` in the browser's storage. The page has no way to bring it back.
 
 ## The code
 
@@ -60,12 +56,13 @@ It's all in site/src.
 | Code that only proposes, for the rules to decide | search, depth_map, matching, hint, fitting, carry |
 | The batches | mold, foundry, catalog, batch |
 | State | workshop, hand, ledger, room, sheets, keys, sound |
-| Drawing | app, stage, bench, slip, prompt, figures, crate, and the dialogs picker, solution, receipt and help. They use artwork, shelves, pointer and vector |
+| Drawing | app, stage, bench, slip, prompt, figures, crate, and the dialogs picker, solution, receipt and help. They use paper, artwork, shelves, pointer and vector |
 
 The foundry sizes its dolls with the search. So a better search would cast other dolls for the same numbers, and spoil saved nests, unless the foundry keeps the old one.
 
 It uses Stet's look, icons, dialog, shortcuts and undo. It leaves out these parts:
 
 - extra/gestures pans and zooms a whole picture, and has no turning.
+- extra/data_table sorts and filters rows of columns, and the order book is a grid of buttons in one fixed order.
 - Toasts would cover the dolls, and advice has to stay until it's acted on, so there's one status line.
 - Tooltips aren't needed, since every button but the two turning arrows has its words on it.
