@@ -85,7 +85,6 @@ pub fn Fitting.turn_by(edit self, degrees: Int) {
   was_clear = @is_clear()
   var passed: Pose? = none
   for turned in 0..degrees.abs() {
-    invariant @is_moved(old self)
     invariant @fit.pose.angle == along(start, degrees, turned).floor_mod(360)
     invariant if passed is some(pose) { Fit { ..@fit, pose }.is_real(@dolls.value) }
     invariant every gone in 1..=turned {

@@ -33,6 +33,7 @@ pub fn let_go() {
   @hinted = []
 }
 
+// A fresh press or drag ends the news.
 pub fn begin_gesture() { @news = none }
 
 // The first nest that's chosen is picked up, and is tried in the second.
@@ -57,6 +58,8 @@ pub fn drop(landing: Fit?) {
   let_go()
   if landing is some(fit) {
     try_out(fit)
+
+    // Closing her up would clear news that has never been shown.
     unread = copy @news
     close_up()
     @news = unread
