@@ -18,6 +18,18 @@ It's a page of HTML and SVG, written in Stet. Stet's pages are experimental, and
 
 **Hint** suggests one move, and **Show fewest** shows every placement behind the target. Nests and best scores are kept in the browser, and using help costs nothing. **Batches** opens the order book, which has the eight chosen batches and then every other that has been sent. A best score has a star while it matches the fewest found.
 
+## The notebook
+
+**Notebook** opens a chart with an entry for each doll in each larger doll. An entry is Untried, Fits or No way found, and shows if that pair is packed now. Each row counts a doll's homes. The notebook also says how few nests the pairs marked Fits would allow, but not which to use.
+
+- **Fits.** A pair is marked once the bench shows her clear, or she's packed there by any means. Show fewest and a hint on the shelves mark nothing. From then on she comes to that bench clear, and goes straight in when she's dropped there at any angle. Fits never goes back.
+- **No way found.** One whole turn settles a pair: every angle of the circle in one visit to the bench, by any mix of buttons, keys, wheel and ring. If she's known to fit, she has been shown clear by the time you let go. If she never cleared, the pair is marked, as it is when Hint on the bench knows no way. You can still try it, and it becomes Fits if she clears.
+- **On the shelves,** while a doll is chosen or carried, each other nest shows her mark for its innermost doll.
+- **Press an entry** to try that pair, even if either doll is in a nest, unless it's packed now. Put back returns to the notebook. Closing her up moves her there with all that she holds, and whoever was directly in that hollow goes to the shelves, in one step for Undo.
+- **Marks are saved** for each batch as they're made, and outlast Undo, Unpack all, sending and reloading. Two tabs share them, and Fits wins. A new mark leaves Undo and the bench alone. In a save from before the notebook, the packed pairs and the finds are Fits.
+
+It never misleads, whatever was saved. Every Fits has a placement that clears the wall, and no pair that's known to fit reads No way found. Its number of nests is never below the fewest found, and never above your own.
+
 ## The rules, and what's proved
 
 | Rule | Proved | Only tested |
