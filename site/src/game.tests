@@ -37,3 +37,31 @@ test "a find lowers the target and moves nobody, but only if it's new and real" 
   expect game.find(upright(2, 1))
   expect game.target.nest_count() == 1 and game.packing.fits.is_empty()
 }
+
+test "a pair is marked by clearing or by being packed, and not by being known" {
+  var game = Game(dumplings(4), [upright(1, 0), upright(2, 1), upright(3, 2)])
+  expect game.mark(upright(1, 0).pair()) == :untried and game.notebook_target().nest_count() == 4
+  expect game.mark_fit(upright(2, 0)) and not game.mark_fit(upright(2, 0))
+  expect game.put(upright(1, 0))
+
+  // Both want the same hollow.
+  expect game.notebook_target().nest_count() == 3
+  game.repack([upright(2, 1)])
+  game.take_out(2)
+  expect game.notebook.fits == [upright(2, 0), upright(1, 0), upright(2, 1)]
+  expect game.notebook_target().nest_count() == 2 and game.target.nest_count() == 1
+}
+
+test "only a pair that isn't known to fit is a dead end, and only until she clears" {
+  var game = Game(dumplings(3), [upright(1, 0)])
+  for (inner, outer) in [(1, 0), (0, 1), (1, 1), (3, 0), (0, -1)] {
+    expect not game.mark_dead_end(Pair { inner, outer })
+  }
+
+  pair = Pair { inner: 2, outer: 1 }
+  expect game.mark_dead_end(pair) and game.mark(pair) == :no_way
+  expect not game.mark_fit(Fit { inner: 2, outer: 1, pose: Pose { x: 5000 } })
+  expect game.mark(pair) == :no_way
+  expect game.mark_fit(upright(2, 1)) and not game.mark_dead_end(pair)
+  expect game.mark(pair) == :fits and game.target.nest_count() == 1
+}

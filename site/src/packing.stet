@@ -12,6 +12,12 @@ pub type Dolls = Frozen<List<Doll>>
 pub data Fit { inner: Int, outer: Int, pose: Pose }
 pub Fit is Json
 
+// A doll and one that she may be tried in.
+pub data Pair { inner: Int, outer: Int }
+pub Pair is Json
+
+pub fn Fit.pair(self) -> Pair { Pair { inner: @inner, outer: @outer } }
+
 // A doll only goes in one with a lower number, so none can end up inside herself.
 pub fn Fit.is_real(self, dolls: [Doll]) -> Bool {
   // The claims below all lean on this, so it may ask for no more and no less.
