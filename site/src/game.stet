@@ -53,11 +53,15 @@ pub fn Game.put(edit self, fit: Fit) -> Bool {
   claim identical(@packing.dolls, old @packing.dolls)
 
   // It marks this pair, if any, and takes no mark away.
-  claim @notebook == if result { (old @notebook).with_fit(fit) } else { old @notebook }
+  claim if result {
+    @notebook.is_marked_with(old @notebook, fit)
+  } else {
+    @notebook == old @notebook
+  }
 
   if not @packing.put(fit) { return false }
   @target.learn(fit)
-  @notebook = @notebook.with_fit(fit)
+  @notebook.add_fit(fit)
   true
 }
 
@@ -141,14 +145,19 @@ pub fn Game.mark(self, pair: Pair) -> Mark {
 // Marks a pair Fits, and counts it as found. Returns false if it isn't real, or was marked already.
 pub fn Game.mark_fit(edit self, fit: Fit) -> Bool {
   claim result == (fit.is_real(@packing.dolls.value) and not (old @notebook).has_fit(fit.pair()))
-  claim if result { @notebook == (old @notebook).with_fit(fit) } else { identical(self, old self) }
+  claim if result {
+    @notebook.is_marked_with(old @notebook, fit)
+  } else {
+    identical(self, old self)
+  }
+
   claim identical(@packing, old @packing)
   claim every known in old @target.known { @target.known.has(known) }
   claim @target.nest_count() <= (old @target).nest_count()
 
   if @notebook.has_fit(fit.pair()) or not fit.is_real(@packing.dolls.value) { return false }
   _ = @find(fit)
-  @notebook = @notebook.with_fit(fit)
+  @notebook.add_fit(fit)
   true
 }
 
@@ -169,6 +178,28 @@ pub fn Game.mark_dead_end(edit self, pair: Pair) -> Bool {
   if @notebook.dead_ends.has(pair) { return false }
   @notebook.dead_ends.push(pair)
   true
+}
+
+// Replaces the marks with those of the packed pairs, and those of a saved notebook that are true.
+pub fn Game.recall(edit self, saved: Notebook) {
+  claim every fit in saved.fits {
+    if fit.is_real(@packing.dolls.value) { @notebook.has_fit(fit.pair()) }
+  }
+
+  claim every pair in saved.dead_ends {
+    if 0 <= pair.outer < pair.inner < @packing.dolls.value.size {
+      @notebook.dead_ends.has(pair) or @target.knows(pair.inner, pair.outer)
+    }
+  }
+
+  claim every fit in @notebook.fits { @packing.fits.has(fit) or saved.fits.has(fit) }
+  claim every pair in @notebook.dead_ends { saved.dead_ends.has(pair) }
+  claim identical(@packing, old @packing)
+  claim every known in old @target.known { @target.known.has(known) }
+
+  @notebook = Notebook { fits: @packing.fits }
+  for fit in saved.fits { _ = @mark_fit(fit) }
+  for pair in saved.dead_ends { _ = @mark_dead_end(pair) }
 }
 
 // The fewest nests that the pairs marked Fits would allow.

@@ -2,6 +2,7 @@
 import json { Json }
 import ./batch { Batch, BatchNumber, last_batch }
 import ./game { Game }
+import ./notebook { Notebook }
 import ./packing { Fit, is_legal }
 import ./search { find_fits }
 
@@ -12,9 +13,13 @@ pub data Progress {
   finds: List<Fit> = [],
   fewest: Int = 0,
   best_sent: Int? = none,
+  notebook: Notebook = Notebook {},
 }
 
 pub Progress is Json
+
+// A save from before the notebook has no marks, but its finds are Fits.
+pub fn Progress.marks(self) -> Notebook { Notebook { ..@notebook, fits: @notebook.fits + @finds } }
 
 pub fn Progress.note_sent(edit self, nest_count: Int) {
   // Sending a batch again never loses a better score.
@@ -37,6 +42,8 @@ pub fn Ledger.progress(self, number: BatchNumber) -> Progress {
   claim if not @batches.has(number) {
     result.fits.is_empty() and result.finds.is_empty() and result.best_sent is none
   }
+
+  claim if not @batches.has(number) { result.notebook == Notebook {} }
 
   @batches.get(number) else Progress {}
 }
@@ -74,8 +81,26 @@ pub fn Ledger.resume(self, batch: Batch) -> Game {
     if fit.is_real(dolls) { result.target.known.has(fit) }
   }
 
+  // The true marks come back, the finds are Fits, and nothing else is marked but the packed pairs.
+  claim every fit in saved.notebook.fits + saved.finds {
+    if fit.is_real(dolls) { result.notebook.has_fit(fit.pair()) }
+  }
+
+  claim every pair in saved.notebook.dead_ends {
+    if 0 <= pair.outer < pair.inner < dolls.size {
+      result.notebook.dead_ends.has(pair) or result.target.knows(pair.inner, pair.outer)
+    }
+  }
+
+  claim every fit in result.notebook.fits {
+    saved.fits.has(fit) or saved.finds.has(fit) or saved.notebook.fits.has(fit)
+  }
+
+  claim every pair in result.notebook.dead_ends { saved.notebook.dead_ends.has(pair) }
+
   progress = @progress(batch.number)
   var game = Game(batch.dolls, find_fits(batch.dolls.value) + progress.finds)
   game.repack(progress.fits)
+  game.recall(progress.marks())
   game
 }

@@ -3,9 +3,9 @@ import json { Json }
 import ./packing { Fit, Pair }
 
 pub table Mark | label: Str {
-  untried | "Untried"
-  fits | "Fits"
-  no_way | "No way found"
+  untried      | "Untried"
+  fits         | "Fits"
+  no_way       | "No way found"
 }
 
 // `fits` has a placement for each pair that's marked Fits, and `dead_ends` has those for which no
@@ -19,11 +19,16 @@ pub fn Notebook.has_fit(self, pair: Pair) -> Bool {
   @fits.any(fit => fit.pair() == pair)
 }
 
-pub fn Notebook.with_fit(self, fit: Fit) -> Notebook {
-  // That pair is marked, and no other mark comes or goes.
-  claim result.has_fit(fit.pair()) and result.dead_ends == @dead_ends
-  claim every marked in @fits { result.fits.has(marked) }
-  claim every marked in result.fits { @fits.has(marked) or marked == fit }
+pub fn Notebook.add_fit(edit self, fit: Fit) {
+  claim @is_marked_with(old self, fit)
 
-  if @has_fit(fit.pair()) { self } else { Notebook { ..self, fits: @fits + [fit] } }
+  if not @has_fit(fit.pair()) { @fits.push(fit) }
+}
+
+// Whether that pair is marked Fits, and no other mark has come or gone.
+pub spec fn Notebook.is_marked_with(self, before: Notebook, fit: Fit) -> Bool {
+  @has_fit(fit.pair())
+    and @dead_ends == before.dead_ends
+    and (every marked in before.fits { @fits.has(marked) })
+    and every marked in @fits { before.fits.has(marked) or marked == fit }
 }

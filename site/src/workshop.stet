@@ -6,7 +6,8 @@ import ./game { Game }
 import ./hand
 import ./hint { Hint, hint_for }
 import ./ledger { Ledger, Progress }
-import ./packing { Fit }
+import ./notebook { Mark }
+import ./packing { Fit, Pair }
 
 live saved = storage.slot("odd-dolls", Ledger {}, on.outside_change: follow_other_tab())
 
@@ -26,6 +27,10 @@ pub live can_undo = @history.can_undo()
 pub live is_save_unreadable = @saved.is_unreadable
 
 pub fn next_hint() -> Hint? { hint_for(@play) }
+
+pub fn mark(pair: Pair) -> Mark { @play.mark(pair) }
+
+pub fn nests_allowed() -> Int { @play.notebook_target().nest_count() }
 
 pub fn progress(number: BatchNumber) -> Progress { @saved.value.progress(number) }
 
@@ -48,13 +53,16 @@ fn resume() {
   hand.let_go()
 }
 
-// A new find leaves Undo and the bench alone. A lost one can't, since either may rely on it.
+// A new find or mark leaves Undo and the bench alone. A lost find can't, since either may rely on
+// it.
 fn follow_other_tab() {
   theirs = progress(@batch.number)
   if theirs.fits != @packing.fits or not @finds.all(find => theirs.finds.has(find)) {
     resume()
   } else if theirs.finds != @finds {
     load()
+  } else {
+    @play.recall(theirs.marks())
   }
 }
 
@@ -62,12 +70,13 @@ fn follow_other_tab() {
 // would be made to old nests, and saved over the other's finds and scores.
 fn catch_up() { @saved.read_again() }
 
-// Saves a fit as found if it's new, and returns true if that lowered the target.
+// Marks a pair Fits, saves it as a find if it's new, and returns true if that lowered the target.
 pub fn count_fit(fit: Fit) -> Bool {
   catch_up()
   fewest = @target.nest_count()
-  if not @play.find(fit) { return false }
-  @finds.push(fit)
+  is_find = not @target.knows(fit.inner, fit.outer)
+  if not @play.mark_fit(fit) { return false }
+  if is_find { @finds.push(fit) }
   save(progress_now())
   @target.nest_count() < fewest
 }
@@ -128,6 +137,7 @@ fn progress_now() -> Progress {
     fits: @packing.fits,
     finds: @finds,
     fewest: @target.nest_count(),
+    notebook: @play.notebook,
   }
 }
 

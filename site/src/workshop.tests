@@ -128,6 +128,19 @@ test "in a tab that slept, a move can be undone just when it changed the newest 
   expect listed_nests(tab) == newest
 }
 
+test "a pair is saved as Fits as soon as she clears, and stays so when she's unpacked" {
+  tab = open_tab("/")
+  try_in(tab, "Cleo", "Agata")
+  tab.click("Put back")
+  expect tab.is_disabled("Undo")
+  tab.reload()
+  pack(tab, "Bruna", "Agata")
+  tab.click("Undo")
+  kept = json.decode<Ledger>(tab.stored(:local, "odd-dolls") else "").progress(1)
+  expect kept.notebook.fits.map(fit => (fit.inner, fit.outer)) == [(2, 0), (1, 0)]
+  expect kept.fits.is_empty() and kept.finds.is_empty()
+}
+
 test "saved fits that break the rules are dropped" {
   tab = open_tab("/")
   fits = [(1, 0), (0, 2), (9, 0), (2, 0), (2, 1)].map(((inner, outer)) => upright(inner, outer))
