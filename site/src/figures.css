@@ -38,6 +38,9 @@
 .pupil { fill: var(--line) }
 .glint { fill: #fff }
 
+.portrait { display: block; flex: none; width: var(--portrait); height: var(--portrait) }
+.portrait .eye { animation: none }
+
 @media (prefers-reduced-motion: no-preference) {
   .eye { animation: blink var(--blink) step-end infinite }
 }

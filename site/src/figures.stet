@@ -76,6 +76,19 @@ pub view PaintedDoll(batch: Batch, doll: Int, mood: Mood = :calm, gaze: Vec = Ve
   </g>
 }
 
+// A small picture of a doll on her own, which is `--portrait` wide and high.
+pub view Portrait(batch: Batch, doll: Int) {
+  live bounds = batch.doll(doll).bounds()
+
+  <svg
+    class="portrait"
+    viewBox="{@bounds.low.x} {@bounds.low.y} {@bounds.size().x} {@bounds.size().y}"
+    aria-hidden="true"
+  >
+    <PaintedDoll batch={batch} doll={doll}/>
+  </svg>
+}
+
 view Flower(petals: Int) {
   <path class="leaf" d="M0 30Q-50 10 -88 48Q-40 84 0 30Q40 84 88 48Q50 10 0 30Z"/>
   for petal in 0..petals {

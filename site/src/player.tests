@@ -61,3 +61,28 @@ pub fn open_batch(tab: BrowserTab, number: Int) {
   tab.type("Batch number", "{number}")
   tab.click("Open")
 }
+
+// What the notebook says. `marked` has the words of each entry that isn't Untried.
+pub data Reading { untried: Int, marked: List<Text> = [], allows: Int }
+
+pub fn read_open_notebook(tab: BrowserTab) -> Reading {
+  var marked = List<Text>()
+  for row in 1..=tab.count(css("tbody tr")) {
+    for outer in 0..row {
+      words = tab.name_of(css("#entry-{row}-{outer}"))
+      if not words.ends_with(": Untried") { marked.push(words) }
+    }
+  }
+
+  untried = tab.count(css(".entry.untried"))
+  expect untried + marked.size == tab.count(css(".entry"))
+  allows = tab.texts(css("#allowed b"))[0].cut(' ').0.to_int() else panic("not a number")
+  Reading { untried, marked, allows }
+}
+
+pub fn read_notebook(tab: BrowserTab) -> Reading {
+  tab.click("Notebook")
+  reading = read_open_notebook(tab)
+  tab.click("Close")
+  reading
+}

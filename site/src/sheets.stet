@@ -1,4 +1,5 @@
 // Which dialog is open, if any.
+import ./chart { Chart }
 import ./game { Game }
 import ./hand
 import ./help { Help }
@@ -8,7 +9,7 @@ import ./solution { Solution }
 import ./workshop
 
 // A receipt keeps its own copy of the game, since another tab may go on packing the batch.
-pub type Sheet = solution | batches | receipt(sent: Game) | help
+pub type Sheet = solution | batches | receipt(sent: Game) | help | notebook
 
 var current: Sheet? = none
 
@@ -24,6 +25,7 @@ pub view OpenSheet() {
     match sheet {
       :batches => <Picker on.close={@current = none}/>
       :help => <Help on.close={@current = none}/>
+      :notebook => <Chart on.close={@current = none}/>
       :receipt(sent) => {
         <Receipt sent={sent} on.close={@current = none} on.show_fewest={show(:solution)}/>
       }

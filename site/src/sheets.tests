@@ -25,7 +25,9 @@ test "every dialog opens at its top, even in a window that's too short for it" {
   tab = open_tab("/")
   tab.resize(width, height)
   open_batch(tab, 8)
-  for button in ["How to play", "Batches", "Show fewest", "Send off 12 nests", "Show me how"] {
+  for button in [
+    "How to play", "Batches", "Notebook", "Show fewest", "Send off 12 nests", "Show me how",
+  ] {
     tab.click(button)
 
     // Scrolling up moves nothing if it's at the top already.

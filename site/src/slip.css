@@ -25,6 +25,7 @@ small { color: #7a6547 }
 .held:hover { background: var(--rule) }
 
 .tools { display: grid; grid-template-columns: 1fr 1fr; gap: 8px }
+.notebook { grid-column: 1 / -1 }
 .send { grid-column: 1 / -1; min-height: 44px; font-size: 1.05rem }
 
 footer { display: flex; justify-content: space-between; font-size: 0.87rem }
@@ -32,6 +33,7 @@ footer { display: flex; justify-content: space-between; font-size: 0.87rem }
 /* On a phone the slip is below the shelves, and its first row of tools shows without scrolling. */
 @media (width <= 860px) {
   aside { padding: 8px 12px 20px }
-  .tools { order: -1; grid-template-columns: repeat(4, 1fr); gap: 8px 6px }
+  .tools { order: -1; grid-template-columns: repeat(5, auto); gap: 8px 6px }
+  .notebook { grid-column: auto }
   .tools button:not(.send) { flex-direction: column; gap: 2px; height: 50px; padding: 0; font-size: 0.75rem }
 }

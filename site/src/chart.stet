@@ -1,0 +1,105 @@
+// The notebook's dialog, which has a row for each doll and a column for each larger one.
+import icons { Icon }
+import ./figures { Portrait }
+import ./notebook { Mark }
+import ./packing { Pair }
+import ./paper { Paper }
+import ./workshop
+
+fn name(doll: Int) -> Text { workshop.batch.name(doll) }
+
+pub view Chart(on.close) {
+  live allowed = workshop.nests_allowed()
+  live doll_count = workshop.batch.size()
+
+  <Paper aria-labelledby="chart-title" on.close={on.close()}>
+    <header>
+      <h2 id="chart-title" tabindex="-1" autofocus>"Notebook"</h2>
+      <button on.click={on.close()}>"Close"</button>
+    </header>
+    <p id="allowed">
+      "The pairs marked Fits would allow " <b>{@allowed.with_noun("nest", "nests")}</b> ". "
+      {next_step(@allowed)}
+    </p>
+    <ul class="key" aria-label="Key">
+      for mark in Mark.all {
+        <li><span class="mark {mark.name}"><Sign mark={mark}/></span>{mark.label}</li>
+      }
+      <li>
+        <span class="mark fits packed"><Sign mark={:fits} is_packed={true}/></span>"Packed now"
+      </li>
+    </ul>
+    <table aria-label="Who fits in whom">
+      <thead>
+        <tr>
+          <td>"Goes in →"</td>
+          for outer in 0..@doll_count - 1 {
+            <th scope="col">
+              <div><Portrait batch={workshop.batch} doll={outer}/>{name(outer)}</div>
+            </th>
+          }
+        </tr>
+      </thead>
+      <tbody>
+        for inner in 1..@doll_count { <Row inner={inner}/> }
+      </tbody>
+    </table>
+  </Paper>
+}
+
+fn next_step(allowed: Int) -> Text {
+  yours = workshop.packing.nest_count()
+  if allowed < yours { return "You have {yours}, so rearranging them would help." }
+  if workshop.is_at_target { return "You have that many, which matches the fewest found." }
+  "You have that many, so try more pairs."
+}
+
+view Row(inner: Int) {
+  live marks = List.filled_by(inner, outer => workshop.mark(Pair { inner, outer }))
+
+  <tr>
+    <th scope="row">
+      <Portrait batch={workshop.batch} doll={inner}/>
+      <div>
+        <b>{name(inner)}</b>
+        <small class="homes">
+          {@marks.count(mark => mark == :fits).with_noun("home", "homes")}
+        </small>
+        <small>"{@marks.count(mark => mark == :untried)} untried"</small>
+      </div>
+    </th>
+    for outer, mark in @marks key outer {
+      <td><Entry pair={Pair { inner, outer }} mark={mark}/></td>
+    }
+  </tr>
+}
+
+view Entry(pair: Pair, mark: Mark) {
+  live is_packed = workshop.packing.fit_inside(pair.outer)?.inner == pair.inner
+  live words = "{name(pair.inner)} in {name(pair.outer)}: {mark.label}"
+    + if @is_packed { ", packed now" } else { "" }
+
+  <button
+    id="entry-{pair.inner}-{pair.outer}"
+    class="plain mark entry {mark.name}"
+    class.packed={@is_packed}
+    aria-label={@words}
+    title={@words}
+    disabled={@is_packed}
+  >
+    // A phone has no room for the columns, so there each entry shows whose hollow it's for.
+    <span class="host"><Portrait batch={workshop.batch} doll={pair.outer}/></span>
+    <Sign mark={mark} is_packed={@is_packed}/>
+    <span class="host-name">"in {name(pair.outer)}"</span>
+  </button>
+}
+
+view Sign(mark: Mark, is_packed: Bool = false) {
+  <span class="sign" aria-hidden="true">
+    match mark {
+      :untried => "?"
+      :fits => <Icon name={if is_packed { icons.package_check } else { icons.check }}/>
+      :no_way => <Icon name={icons.x}/>
+    }
+  </span>
+}
