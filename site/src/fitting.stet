@@ -99,6 +99,21 @@ pub fn Fitting.turn_by(edit self, degrees: Int) {
   if passed is some(pose) and not @is_clear() { @fit.pose = pose }
 }
 
+// Whether she has a known pose, and really fits in it.
+pub spec fn Fitting.is_known(self) -> Bool {
+  pose = @known else return false
+  Fit { ..@fit, pose }.is_real(@dolls.value)
+}
+
+// If she's stuck, she takes her known pose, however far off it is.
+pub fn Fitting.drop_in(edit self) {
+  claim @is_moved(old self)
+  claim if (old self).is_known() { @is_clear() }
+  claim if (old self).is_clear() or @known is none { identical(self, old self) }
+
+  if @known is some(pose) and not @is_clear() { @fit.pose = pose }
+}
+
 // She goes exactly there, even into the wall, unless that would take her out of sight.
 pub fn Fitting.move_to(edit self, position: Vec) {
   @fit.pose = Pose(position.at_most(@reach()), @fit.pose.angle)

@@ -68,7 +68,9 @@ pub fn drop(landing: Fit?) {
 
 fn try_out(fit: Fit) {
   if fit.outer < fit.inner {
-    @hand = :fitting(Fitting(workshop.batch.dolls, fit, known_pose(fit)))
+    var fitting = Fitting(workshop.batch.dolls, fit, known_pose(fit))
+    if workshop.mark(fit.pair()) == :fits { fitting.drop_in() }
+    @hand = :fitting(fitting)
     count_if_clear()
   } else {
     @remark = refusal(fit)
