@@ -5,9 +5,10 @@ import ./fitting { Fitting }
 import ./packing { Fit }
 import ./sound
 import ./vector { Vec }
+import ./visit { Visit }
 import ./workshop
 
-type Hand = empty | chosen(doll: Int) | carrying(Carry) | fitting(Fitting)
+type Hand = empty | chosen(doll: Int) | carrying(Carry) | fitting(Visit)
 
 var hand = Hand.empty
 
@@ -24,7 +25,8 @@ pub var hinted: List<Int> = []
 pub live is_empty = @hand is :empty
 pub live chosen: Int? = if @hand is :chosen(doll) { doll } else { none }
 pub live carried: Carry? = if @hand is :carrying(it) { it } else { none }
-pub live on_bench: Fitting? = if @hand is :fitting(it) { it } else { none }
+live on_visit: Visit? = if @hand is :fitting(it) { it } else { none }
+pub live on_bench: Fitting? = @on_visit?.fitting
 
 pub fn let_go() {
   @hand = :empty
@@ -70,24 +72,36 @@ fn try_out(fit: Fit) {
   if fit.outer < fit.inner {
     var fitting = Fitting(workshop.batch.dolls, fit, known_pose(fit))
     if workshop.mark(fit.pair()) == :fits { fitting.drop_in() }
-    @hand = :fitting(fitting)
+    @hand = :fitting(Visit(fitting))
     count_if_clear()
   } else {
     @remark = refusal(fit)
   }
 }
 
+// Saving catches up with other tabs, which may clear the bench. She stays, unless her place is taken.
+fn keeping_the_bench(save: fn(Fit)) {
+  visit = @on_visit else return
+  fit = visit.fitting.fit
+  save(fit)
+  if not workshop.packing.fits.any(made => made.rivals(fit)) { @hand = :fitting(visit) }
+}
+
 // A fit is found as soon as the bench shows it.
 fn count_if_clear() {
-  fitting = @on_bench else return
-  if not fitting.is_clear() { return }
-  if workshop.count_fit(fitting.fit) {
-    (inner, outer) = names(fitting.fit)
-    @news = "Nobody knew that {inner} fits in {outer}! You've lowered the fewest found."
-  }
+  if @on_bench?.is_clear() != true { return }
+  keeping_the_bench(fit => {
+    if workshop.count_fit(fit) {
+      (inner, outer) = names(fit)
+      @news = "Nobody knew that {inner} fits in {outer}! You've lowered the fewest found."
+    }
+  })
+}
 
-  // Catching up with another tab may have cleared the bench. She stays, unless her place is taken.
-  if not workshop.packing.fits.any(made => made.rivals(fitting.fit)) { @hand = :fitting(fitting) }
+fn rule_out_if_stuck() {
+  fitting = @on_bench else return
+  if fitting.is_clear() or fitting.known is not none { return }
+  keeping_the_bench(fit => workshop.rule_out(fit.pair()))
 }
 
 fn known_pose(fit: Fit) -> Pose? { workshop.target.pose_for(fit.inner, fit.outer) }
@@ -101,16 +115,27 @@ fn refusal(fit: Fit) -> Text {
   }
 }
 
-fn adjust(change: fn(edit Fitting)) {
-  @remark = none
-  var fitting = @on_bench else return
-  was_clear = fitting.is_clear()
+fn change_visit(change: fn(edit Visit)) {
+  var visit = @on_visit else return
 
   // The pair may have been found since she came to the bench.
-  fitting.known = known_pose(fitting.fit)
-  change(edit fitting)
-  @hand = :fitting(fitting)
-  if fitting.is_clear() and not was_clear {
+  visit.fitting.known = known_pose(visit.fitting.fit)
+  change(edit visit)
+  @hand = :fitting(visit)
+}
+
+// She `is_held` in the middle of a drag.
+fn adjust(change: fn(edit Fitting), is_held: Bool = false) {
+  @remark = none
+  was_clear = @on_bench?.is_clear() else return
+  change_visit(visit => {
+    change(edit visit.fitting)
+    visit.sweep.go_to(visit.fitting.fit.pose.angle)
+  })
+
+  if @on_visit?.sweep.is_whole() == true { rule_out_if_stuck() }
+  if not is_held { change_visit(it => it.come_to_rest()) }
+  if not was_clear and @on_bench?.is_clear() == true {
     sound.play(:clear)
     count_if_clear()
   }
@@ -121,9 +146,9 @@ pub fn turn_by(degrees: Int) {
   adjust(it => it.turn_by(degrees))
 }
 
-pub fn turn_to(degrees: Int) { adjust(it => it.turn_to(degrees)) }
+pub fn turn_to(degrees: Int) { adjust(it => it.turn_to(degrees), is_held: true) }
 pub fn move_by(offset: Vec) { adjust(it => it.move_to(it.fit.pose.position() + offset)) }
-pub fn move_to(position: Vec) { adjust(it => it.move_to(position)) }
+pub fn move_to(position: Vec) { adjust(it => it.move_to(position), is_held: true) }
 pub fn settle() { adjust(it => it.settle()) }
 
 pub fn close_up() {
@@ -143,7 +168,12 @@ fn show_the_way(tried: Fit) {
   try_out(Fit { ..tried, pose: known_pose(tried) else tried.pose })
 
   // The wall may have slid her into a fit that the search missed.
-  if @on_bench is some(fitting) and not fitting.is_clear() {
+  rule_out_if_stuck()
+  if @on_bench is none or @on_bench?.is_clear() == true { return }
+  if known_pose(tried) is not none {
+    // Another tab had found one.
+    show_the_way(tried)
+  } else {
     (inner, outer) = names(tried)
     @remark = "Nobody has found a way to fit {inner} in {outer}."
   }

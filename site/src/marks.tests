@@ -1,6 +1,14 @@
 // How a pair gets its mark on the bench, and what the mark then does.
-import test_tabs { css, open_tab }
-import ./player { drag_over, listed_nests, try_in, turn_until_clear }
+import json
+import test_tabs { BrowserTab, css, open_tab, wait }
+import ./doll { Pose }
+import ./ledger { Ledger, Progress }
+import ./packing { Fit }
+import ./player {
+  Reading, advice, angle, drag_over, listed_nests, open_batch, pack, read_notebook, try_in,
+  turn_until_clear,
+}
+import ./vector { Vec }
 
 with test_tabs
 
@@ -21,4 +29,154 @@ test "a pair that's marked Fits comes to the bench clear, and goes straight in a
     expect listed_nests(tab) == ["Agata Bruna", "Cleo"] and tab.count(css("#bench")) == 0
     tab.click("Undo")
   }
+}
+
+fn click_times(tab: BrowserTab, button: Str, count: Int) {
+  for _ in 0..count { tab.click(button) }
+}
+
+const turn_ines = "Ines is stuck where she's edged in red. Turn the ring."
+const no_way_for_ines = "Ines is stuck. No way was found to fit her in Hana."
+
+test "only a whole turn in one visit marks a pair No way found" {
+  set_time_limit(180s)
+  tab = open_tab("/")
+  open_batch(tab, 2)
+  try_in(tab, "Ines", "Hana")
+  for button in ["Turn right", "Turn left", "Turn right"] { click_times(tab, button, 12) }
+  tab.click("Put back")
+  expect read_notebook(tab) == Reading { untried: 6, allows: 4 }
+
+  // The other half of the circle doesn't add to the last visit's.
+  try_in(tab, "Ines", "Hana")
+  click_times(tab, "Turn left", 12)
+  tab.click("Put back")
+  try_in(tab, "Ines", "Hana")
+  click_times(tab, "Turn right", 23)
+  expect advice(tab) == turn_ines
+  tab.click("Turn right")
+  expect advice(tab) == no_way_for_ines and tab.is_disabled("Undo")
+  tab.reload()
+  expect read_notebook(tab)
+    == Reading { untried: 5, marked: ["Ines in Hana: No way found"], allows: 4 }
+  try_in(tab, "Ines", "Hana")
+  expect advice(tab) == no_way_for_ines
+}
+
+const dial = css("#bench svg")
+
+// Takes hold of the ring at its top, and drags it by equal jumps without letting go.
+fn drag_ring(tab: BrowserTab, jumps: Int, degrees: F64) {
+  wait(1s)
+  tab.point_at(dial, 0.0, -114.0)
+  tab.pointer_down()
+  for jump in 1..=jumps {
+    spot = Vec.toward(F64(jump) * degrees) * 114.0
+    tab.point_at(dial, spot.x, spot.y)
+  }
+}
+
+test "the buttons, the keys, the wheel and the ring add up to a whole turn, in both directions" {
+  set_time_limit(180s)
+  tab = open_tab("/")
+  open_batch(tab, 2)
+  try_in(tab, "Ines", "Hana")
+  click_times(tab, "Turn right", 2)
+  drag_ring(tab, 4, -80.0)
+  tab.pointer_up()
+  tab.click("Turn left")
+  for _ in 0..3 { tab.scroll_by(dial, 0.0, -100.0) }
+  for key in ["left", "w", "down", "down", "down"] { tab.press(key) }
+  expect angle(tab) == "32" and advice(tab) == turn_ines
+  tab.press("down")
+  expect advice(tab) == no_way_for_ines
+}
+
+test "a fast drag once round the ring settles a pair either way" {
+  set_time_limit(180s)
+  (jumps, degrees) = each((8, 45.0), (3, -120.0))
+  tab = open_tab("/")
+  open_batch(tab, 4)
+  try_in(tab, "Zoya", "Wanda")
+  drag_ring(tab, jumps, degrees)
+  tab.pointer_up()
+  expect advice(tab) == "Zoya clears Wanda's wall all the way round!"
+
+  // She's then free to be turned away again.
+  drag_ring(tab, 1, 90.0)
+  tab.pointer_up()
+  expect advice(tab) == "Zoya is stuck where she's edged in red. Turn the ring."
+  tab.click("Put back")
+  try_in(tab, "Wanda", "Vera")
+  drag_ring(tab, jumps, degrees)
+  tab.pointer_up()
+  expect advice(tab) == "Wanda is stuck. No way was found to fit her in Vera."
+  expect read_notebook(tab).marked == ["Wanda in Vera: No way found", "Zoya in Wanda: Fits"]
+}
+
+test "a hint on the bench marks the pair either way, and leaves Undo alone" {
+  set_time_limit(180s)
+  tab = open_tab("/")
+  open_batch(tab, 2)
+  pack(tab, "Juno", "Hana")
+  try_in(tab, "Katya", "Ines")
+  tab.click("Hint")
+  tab.click("Undo")
+  try_in(tab, "Katya", "Hana")
+  tab.click("Hint")
+  expect tab.is_disabled("Undo")
+  tab.reload()
+  expect read_notebook(tab).marked
+    == ["Juno in Hana: Fits", "Katya in Hana: Fits", "Katya in Ines: No way found"]
+}
+
+test "when a tab would say that there's no way, another tab's fit wins, even if this one slept" {
+  set_time_limit(300s)
+  (is_heard, is_hint) = (each(true, false), each(true, false))
+  tab = open_tab("/")
+  open_batch(tab, 7)
+  try_in(tab, "Yana", "Sonya")
+  if not is_hint {
+    drag_ring(tab, 7, -50.0)
+    tab.pointer_up()
+  }
+
+  var elsewhere = Ledger { current: 7 }
+  yana_in_sonya = Fit { inner: 6, outer: 1, pose: Pose { x: -4, y: -140, angle: 358 } }
+  elsewhere.batches[7] = Progress { finds: [yana_in_sonya] }
+  tab.store(:local, "odd-dolls", json.encode(elsewhere), is_heard: is_heard)
+  expect tab.is_disabled("Close her up")
+  if is_hint {
+    tab.click("Hint")
+  } else {
+    for _ in 0..2 { tab.press("left") }
+  }
+
+  expect advice(tab) == "Yana clears Sonya's wall all the way round!"
+  tab.reload()
+  expect read_notebook(tab).marked == ["Yana in Sonya: Fits"]
+}
+
+test "two tabs that mark pairs at once keep each other's marks, and their own benches and Undo" {
+  set_time_limit(180s)
+  (first, second) = (open_tab("/"), open_tab("/"))
+  for tab in [first, second] { open_batch(tab, 2) }
+  pack(first, "Juno", "Ines")
+  try_in(first, "Ines", "Hana")
+  try_in(second, "Katya", "Hana")
+  click_times(first, "Turn right", 12)
+  expect turn_until_clear(second)
+  click_times(first, "Turn right", 12)
+  expect advice(first) == no_way_for_ines and not second.is_disabled("Close her up")
+  marked: List<Text> = [
+    "Ines in Hana: No way found",
+    "Juno in Ines: Fits, packed now",
+    "Katya in Hana: Fits",
+  ]
+  for tab in [first, second] {
+    expect read_notebook(tab) == Reading { untried: 3, marked, allows: 2 }
+  }
+
+  first.click("Undo")
+  expect listed_nests(second).size == 4
 }

@@ -12,6 +12,10 @@ fn advice() -> Text {
   if hand.on_bench is some(fitting) {
     (inner, outer) = (name(fitting.fit.inner), name(fitting.fit.outer))
     if fitting.is_clear() { return "{inner} clears {outer}'s wall all the way round!" }
+    if workshop.mark(fitting.fit.pair()) == :no_way {
+      return "{inner} is stuck. No way was found to fit her in {outer}."
+    }
+
     return "{inner} is stuck where she's edged in red. Turn the ring."
   }
 

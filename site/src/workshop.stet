@@ -81,6 +81,12 @@ pub fn count_fit(fit: Fit) -> Bool {
   @target.nest_count() < fewest
 }
 
+// Marks a pair No way found, unless it's known to fit.
+pub fn rule_out(pair: Pair) {
+  catch_up()
+  if @play.mark_dead_end(pair) { save(progress_now()) }
+}
+
 // Returns false if the rules don't allow it.
 pub fn put(fit: Fit) -> Bool {
   // The bench has counted it, but the saved finds may have been lost since.
