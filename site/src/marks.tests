@@ -5,7 +5,7 @@ import ./doll { Pose }
 import ./ledger { Ledger, Progress }
 import ./packing { Fit }
 import ./player {
-  Reading, advice, angle, drag_over, listed_nests, open_batch, pack, read_notebook, try_in,
+  Reading, advice, angle, drag_over, listed_nests, open_batch, pack, pick, read_notebook, try_in,
   turn_until_clear,
 }
 import ./vector { Vec }
@@ -59,8 +59,42 @@ test "only a whole turn in one visit marks a pair No way found" {
   tab.reload()
   expect read_notebook(tab)
     == Reading { untried: 5, marked: ["Ines in Hana: No way found"], allows: 4 }
-  try_in(tab, "Ines", "Hana")
+  pick(tab, "Ines")
+  expect tags(tab) == ["No way found", "", "", ""]
+  pick(tab, "Hana")
   expect advice(tab) == no_way_for_ines
+}
+
+// The mark that each doll's nest shows, in a batch of four.
+fn tags(tab: BrowserTab) -> List<Text> {
+  List.filled_by(4, doll => tab.texts(css("#nest-{doll} + .tag")).join(""))
+}
+
+test "while a doll is chosen or carried, each other nest shows her mark for its innermost doll" {
+  set_time_limit(180s)
+  tab = open_tab("/")
+  open_batch(tab, 2)
+  for outer in ["Hana", "Ines"] {
+    try_in(tab, "Katya", outer)
+    tab.click("Hint")
+    tab.click("Put back")
+  }
+
+  expect tags(tab) == ["", "", "", ""]
+  drag_over(tab, 3, 2)
+  expect tags(tab) == ["Fits", "No way found", "", ""]
+  tab.press("escape")
+  tab.pointer_up()
+
+  // Hana's nest now stands for Juno, whom Katya hasn't tried.
+  pack(tab, "Juno", "Hana")
+  pick(tab, "Katya")
+  expect tags(tab) == ["", "No way found", "", ""]
+  pick(tab, "Hana")
+  tab.click("Hint")
+  tab.click("Put back")
+  pick(tab, "Katya")
+  expect tags(tab) == ["No way found", "No way found", "", ""]
 }
 
 const dial = css("#bench svg")

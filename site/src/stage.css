@@ -12,6 +12,14 @@ svg { position: absolute; inset: 0; width: 100%; height: 100%; touch-action: non
   dominant-baseline: central;
 }
 
+.tag { pointer-events: none; font-size: 11px; font-weight: 700; text-anchor: middle }
+.tag.fits { color: #14512a; font-size: 13px }
+.tag.no_way { color: #8f2a20 }
+.tag rect { fill: var(--paper); stroke: currentColor; stroke-width: 1.5 }
+.tag.fits rect { fill: #bfeccb }
+.tag path { fill: none; stroke: currentColor; stroke-width: 2; stroke-linecap: round; stroke-linejoin: round }
+.tag text { fill: currentColor; dominant-baseline: central }
+
 .nest { outline: none; cursor: grab; transform-box: fill-box; transform-origin: 50% 85%; transition: rotate 0.3s }
 .nest:focus-visible { filter: drop-shadow(0 0 30px #fff) drop-shadow(0 0 20px #fff) }
 .nest[aria-pressed="true"], .nest.hinted { filter: drop-shadow(0 0 25px var(--gold)) drop-shadow(0 0 90px var(--gold)) }

@@ -2,7 +2,8 @@
 import ./carry { nest_at }
 import ./figures { Mood, Nest, transform_of }
 import ./hand
-import ./packing { Fit }
+import ./notebook { Mark }
+import ./packing { Fit, Pair }
 import ./pointer
 import ./room
 import ./shelves { Shelves, board_thickness }
@@ -126,6 +127,13 @@ view StandingNest(nest: [Int]) {
   live gaze = (((@pointer_spot else @spot) - @spot) / 1500.0).at_most(1.0)
   live foot = Vec { x: @bounds.center().x, y: @bounds.high.y }
 
+  live mark: Mark = match hand.chosen else hand.carried?.doll {
+    some(inner) if inner != @shell => {
+      workshop.mark(Pair { inner, outer: workshop.packing.innermost(@shell) })
+    }
+    else => :untried
+  }
+
   <g transform="translate({@spot.x} {@spot.y})">
     <ellipse class="shade" cx={@foot.x} cy={@foot.y - 10.0} rx={@bounds.size().x * 0.38} ry="42"/>
     <text class="label" x={@foot.x} y={@foot.y + 220.0} aria-hidden="true">
@@ -138,6 +146,7 @@ view StandingNest(nest: [Int]) {
       role="button"
       tabindex="0"
       aria-label={nest.map(doll => workshop.batch.name(doll)).join(" holding ")}
+      aria-describedby="tag-{@shell}"
       aria-pressed={hand.chosen == @shell}
       class.hinted={nest.any(doll => hand.hinted.has(doll))}
       class.away={hand.carried?.doll == @shell}
@@ -157,5 +166,21 @@ view StandingNest(nest: [Int]) {
         opened={@landing?.outer}
       />
     </g>
+    if @mark != :untried { <Tag shell={@shell} mark={@mark} foot={@foot}/> }
+  </g>
+}
+
+// The notebook's mark for whoever is in hand. It's drawn in pixels, so that a phone can read it.
+view Tag(shell: Int, mark: Mark, foot: Vec) {
+  <g class="tag {mark.name}" transform="translate({foot.x} {foot.y}) scale({room.pixel})">
+    if mark == :fits {
+      <rect x="-25" y="-24" width="50" height="21" rx="10"/>
+      <path d="M-18 -13l3 3l6 -7"/>
+      <text id="tag-{shell}" x="7" y="-13">"Fits"</text>
+    } else {
+      <rect x="-31" y="-32" width="62" height="29" rx="3"/>
+      <path d="M-26 -21l7 7m0 -7l-7 7"/>
+      <text id="tag-{shell}"><tspan x="7" y="-23">"No way "</tspan><tspan x="7" y="-12">"found"</tspan></text>
+    }
   </g>
 }
