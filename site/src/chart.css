@@ -8,7 +8,7 @@ h2 { outline: none }
 /* Each mark has its own sign, border and fill, so none depends on color. */
 .mark { display: flex; align-items: center; justify-content: center; padding: 0; border: 1px dashed #a8916a; border-radius: 7px; background: #fffaee; color: #7a6547 }
 .mark.fits { border: 2px solid #22733f; background: #bfeccb; color: #14512a }
-.mark.no_way { border: 1px solid transparent; background: repeating-linear-gradient(135deg, #e6d7b6 0 3px, #f1e5c8 3px 6px); color: #8f2a20 }
+.mark.no_way { border: 1px solid #cdb88e; background: repeating-linear-gradient(135deg, #e6d7b6 0 3px, #f1e5c8 3px 6px); color: #8f2a20 }
 .mark.packed { background: #22733f; color: #fff; opacity: 1 }
 .sign { display: flex; font-size: 1.1rem; line-height: 1 }
 .entry { width: 100%; height: 40px; scroll-margin-top: 5rem }
@@ -33,6 +33,13 @@ small { color: #7a6547; font-size: 0.72rem; font-weight: 400 }
 
 @media (width <= 760px) {
   thead { display: none }
+
+  /* The Close button and the name of the row stay in sight. */
+  header, tbody th { position: sticky; background: var(--paper) }
+  header { top: -24px; z-index: 1; height: 48px }
+  tbody th { top: 24px }
+  tbody tr:focus-within th { background: inherit }
+
   table, tbody { display: block }
   tbody tr { display: grid; grid-template-columns: repeat(auto-fill, minmax(60px, 1fr)); align-content: start; padding: 4px 0; border-top: 1px solid var(--rule) }
   tbody th { --portrait: 30px; grid-column: 1 / -1; gap: 6px }
@@ -40,7 +47,7 @@ small { color: #7a6547; font-size: 0.72rem; font-weight: 400 }
   th b { font-size: 1rem }
   small { font-size: 0.8rem }
   td { padding: 1px }
-  .entry { --portrait: 26px; flex-flow: row wrap; align-content: center; gap: 1px 3px; height: 48px; scroll-margin-top: 3rem }
+  .entry { --portrait: 26px; flex-flow: row wrap; align-content: center; gap: 1px 3px; height: 48px; scroll-margin-top: 6rem }
   .host { display: block }
   .host-name { display: block; width: 100%; font-size: 0.7rem; text-align: center; white-space: nowrap }
 }

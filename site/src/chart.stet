@@ -8,19 +8,21 @@ import ./workshop
 
 fn name(doll: Int) -> Text { workshop.batch.name(doll) }
 
-pub view Chart(on.close) {
+// It opens at the entry that was just `tried`, if there is one.
+pub view Chart(tried: Pair?, on.choose: Pair, on.close) {
   live allowed = workshop.nests_allowed()
   live doll_count = workshop.batch.size()
 
-  <Paper aria-labelledby="chart-title" on.close={on.close()}>
+  <Paper aria-labelledby="chart-title" opens_at_top={tried is none} on.close={on.close()}>
     <header>
-      <h2 id="chart-title" tabindex="-1" autofocus>"Notebook"</h2>
+      <h2 id="chart-title" tabindex="-1" autofocus={tried is none}>"Notebook"</h2>
       <button on.click={on.close()}>"Close"</button>
     </header>
     <p id="allowed">
       "The pairs marked Fits would allow " <b>{@allowed.with_noun("nest", "nests")}</b> ". "
       {next_step(@allowed)}
     </p>
+    <p>"Press an entry to try that pair, even if they're in nests."</p>
     <ul class="key" aria-label="Key">
       for mark in Mark.all {
         <li><span class="mark {mark.name}"><Sign mark={mark}/></span>{mark.label}</li>
@@ -41,7 +43,9 @@ pub view Chart(on.close) {
         </tr>
       </thead>
       <tbody>
-        for inner in 1..@doll_count { <Row inner={inner}/> }
+        for inner in 1..@doll_count {
+          <Row inner={inner} tried={tried} on.choose={on.choose(value)}/>
+        }
       </tbody>
     </table>
   </Paper>
@@ -54,7 +58,7 @@ fn next_step(allowed: Int) -> Text {
   "You have that many, so try more pairs."
 }
 
-view Row(inner: Int) {
+view Row(inner: Int, tried: Pair?, on.choose: Pair) {
   live marks = List.filled_by(inner, outer => workshop.mark(Pair { inner, outer }))
 
   <tr>
@@ -69,12 +73,13 @@ view Row(inner: Int) {
       </div>
     </th>
     for outer, mark in @marks key outer {
-      <td><Entry pair={Pair { inner, outer }} mark={mark}/></td>
+      pair = Pair { inner, outer }
+      <td><Entry pair={pair} mark={mark} autofocus={tried == pair} on.click={on.choose(pair)}/></td>
     }
   </tr>
 }
 
-view Entry(pair: Pair, mark: Mark) {
+view Entry(pair: Pair, mark: Mark, ...button) {
   live is_packed = workshop.packing.fit_inside(pair.outer)?.inner == pair.inner
   live words = "{name(pair.inner)} in {name(pair.outer)}: {mark.label}"
     + if @is_packed { ", packed now" } else { "" }
@@ -86,6 +91,7 @@ view Entry(pair: Pair, mark: Mark) {
     aria-label={@words}
     title={@words}
     disabled={@is_packed}
+    ...
   >
     // A phone has no room for the columns, so there each entry shows whose hollow it's for.
     <span class="host"><Portrait batch={workshop.batch} doll={pair.outer}/></span>

@@ -1,5 +1,8 @@
 import test_tabs { css, open_tab }
-import ./player { Reading, advice, open_batch, pack, read_notebook, score, try_in }
+import ./player {
+  Reading, advice, open_batch, pack, read_notebook, score, try_entry, try_in, turn_until_clear,
+  listed_nests,
+}
 
 with test_tabs
 
@@ -76,7 +79,7 @@ const saved_batch_817 = concat([
   `"finds":[{"inner":5,"outer":2,"pose":{"x":26,"y":-30,"angle":0}}],"fewest":3,"best_sent":8}]]}`,
 ]).utf8_lossy()
 
-test "in a save from before the notebook, the packed pairs and the finds are Fits" {
+test "in a save from before the notebook, the packed pairs and the finds are Fits, in every tab" {
   set_time_limit(180s)
   tab = open_tab("/")
   tab.store(:local, "odd-dolls", saved_batch_817)
@@ -84,9 +87,24 @@ test "in a save from before the notebook, the packed pairs and the finds are Fit
   marked: List<Text> = ["Rosa in Olga: Fits", "Ulla in Mila: Fits, packed now"]
   expect read_notebook(tab) == Reading { untried: 34, marked, allows: 7 }
   expect score(tab) == ["8", "3"]
+
+  // Another tab's mark shows here, and leaves Undo alone.
+  pack(tab, "Tilda", "Nadia")
+  second = open_tab("/")
+  try_entry(second, "Nadia", "Mila")
+  expect not turn_until_clear(second)
+  expect read_notebook(tab).marked.has("Nadia in Mila: No way found")
+  tab.click("Undo")
+  expect listed_nests(tab)[..2] == ["Mila Ulla", "Nadia"] and score(tab) == ["8", "3"]
+
   tab.click("Unpack all")
   tab.reload()
-  expect read_notebook(tab).marked == ["Rosa in Olga: Fits", "Ulla in Mila: Fits"]
+  expect read_notebook(tab).marked == [
+    "Nadia in Mila: No way found",
+    "Rosa in Olga: Fits",
+    "Tilda in Nadia: Fits",
+    "Ulla in Mila: Fits",
+  ]
   tab.click("Batches")
   expect tab.texts(css(".others small")) == ["sent in 8"]
 }

@@ -92,6 +92,27 @@ pub fn Game.take_out(edit self, doll: Int) {
   @packing.take_out(doll)
 }
 
+// Puts her in, wherever she is now and whoever is in the hollow. Returns false if she doesn't fit.
+pub fn Game.move_in(edit self, fit: Fit) -> Bool {
+  claim result == fit.is_real(@packing.dolls.value)
+  claim if result { @packing.fits.has(fit) } else { identical(self, old self) }
+
+  // She leaves her old hollow, and whoever was directly in this one comes out. Both keep all that
+  // they hold, and nobody else moves.
+  claim every made in old @packing.fits {
+    if made.inner != fit.inner and made.outer != fit.outer { @packing.fits.has(made) }
+  }
+
+  claim every made in @packing.fits { made == fit or (old @packing.fits).has(made) }
+  claim if result { @notebook.is_marked_with(old @notebook, fit) }
+  claim every known in old @target.known { @target.knows(known.inner, known.outer) }
+
+  if not fit.is_real(@packing.dolls.value) { return false }
+  @take_out(fit.inner)
+  if @packing.fit_inside(fit.outer)?.inner is some(tenant) { @take_out(tenant) }
+  @put(fit)
+}
+
 // Empties every doll and then makes these fits. What has been found stays found.
 pub fn Game.repack(edit self, fits: [Fit]) {
   // Undo, "Unpack all" and "Pack them this way" give exactly the nests that were asked for.

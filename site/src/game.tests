@@ -65,3 +65,12 @@ test "only a pair that isn't known to fit is a dead end, and only until she clea
   expect game.mark_fit(upright(2, 1)) and not game.mark_dead_end(pair)
   expect game.mark(pair) == :fits and game.target.nest_count() == 1
 }
+
+test "moving a doll in brings out whoever was there, and both keep what they hold" {
+  var game = Game(dumplings(6), [])
+  game.repack([upright(2, 0), upright(5, 2), upright(3, 1), upright(4, 3)])
+  expect not game.move_in(Fit { inner: 3, outer: 0, pose: Pose { x: 5000 } })
+  expect game.packing.nests() == [[0, 2, 5], [1, 3, 4]]
+  expect game.move_in(upright(3, 0))
+  expect game.packing.nests() == [[0, 3, 4], [1], [2, 5]]
+}

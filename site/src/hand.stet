@@ -2,7 +2,7 @@
 import ./carry { Carry }
 import ./doll { Pose }
 import ./fitting { Fitting }
-import ./packing { Fit }
+import ./packing { Fit, Pair }
 import ./sound
 import ./vector { Vec }
 import ./visit { Visit }
@@ -27,6 +27,7 @@ pub live chosen: Int? = if @hand is :chosen(doll) { doll } else { none }
 pub live carried: Carry? = if @hand is :carrying(it) { it } else { none }
 live on_visit: Visit? = if @hand is :fitting(it) { it } else { none }
 pub live on_bench: Fitting? = @on_visit?.fitting
+pub live is_from_notebook = @on_visit?.is_from_notebook == true
 
 pub fn let_go() {
   @hand = :empty
@@ -68,11 +69,17 @@ pub fn drop(landing: Fit?) {
   }
 }
 
-fn try_out(fit: Fit) {
+// Either doll may be in a nest, and stays there until this one is closed up.
+pub fn try_entry(pair: Pair) {
+  let_go()
+  try_out(Fit { inner: pair.inner, outer: pair.outer, pose: Pose {} }, from_notebook: true)
+}
+
+fn try_out(fit: Fit, from_notebook: Bool = false) {
   if fit.outer < fit.inner {
     var fitting = Fitting(workshop.batch.dolls, fit, known_pose(fit))
     if workshop.mark(fit.pair()) == :fits { fitting.drop_in() }
-    @hand = :fitting(Visit(fitting))
+    @hand = :fitting(Visit(fitting, from_notebook))
     count_if_clear()
   } else {
     @remark = refusal(fit)
@@ -83,8 +90,9 @@ fn try_out(fit: Fit) {
 fn keeping_the_bench(save: fn(Fit)) {
   visit = @on_visit else return
   fit = visit.fitting.fit
+  shown = workshop.packing.in_the_way(fit)
   save(fit)
-  if not workshop.packing.fits.any(made => made.rivals(fit)) { @hand = :fitting(visit) }
+  if workshop.packing.in_the_way(fit) == shown { @hand = :fitting(visit) }
 }
 
 // A fit is found as soon as the bench shows it.
@@ -164,8 +172,9 @@ pub fn ask_for_hint() {
 }
 
 fn show_the_way(tried: Fit) {
+  from_notebook = @is_from_notebook
   let_go()
-  try_out(Fit { ..tried, pose: known_pose(tried) else tried.pose })
+  try_out(Fit { ..tried, pose: known_pose(tried) else tried.pose }, from_notebook: from_notebook)
 
   // The wall may have slid her into a fit that the search missed.
   rule_out_if_stuck()

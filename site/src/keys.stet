@@ -1,6 +1,7 @@
 // The keyboard's shortcuts.
 import widgets/shortcuts { Command, Listener }
 import ./hand
+import ./sheets
 import ./vector { Vec }
 import ./workshop
 
@@ -32,7 +33,7 @@ pub fn press(event: KeyEvent) {
   match shortcut {
     :turn(degrees) => hand.turn_by(degrees)
     :move(offset) => hand.move_by(offset)
-    :put_back => hand.let_go()
+    :put_back => sheets.put_back()
     :undo => workshop.step_back()
   }
 }

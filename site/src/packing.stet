@@ -85,6 +85,9 @@ pub fn Packing.take_out(edit self, doll: Int) {
   @fits.retain(fit => fit.inner != doll)
 }
 
+// The fits that have her somewhere already, or have somebody in that hollow.
+pub fn Packing.in_the_way(self, fit: Fit) -> List<Fit> { @fits.filter(made => made.rivals(fit)) }
+
 // The drawings follow this from a doll to the one she holds.
 pub fn Packing.fit_inside(self, doll: Int) -> Fit? {
   claim every fit in @fits { (result == fit) == (fit.outer == doll) }

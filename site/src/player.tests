@@ -86,3 +86,8 @@ pub fn read_notebook(tab: BrowserTab) -> Reading {
   tab.click("Close")
   reading
 }
+
+pub fn try_entry(tab: BrowserTab, inner: Str, outer: Str) {
+  tab.click("Notebook")
+  tab.click(css(".entry[aria-label^='{inner} in {outer}:']"))
+}

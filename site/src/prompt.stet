@@ -32,10 +32,15 @@ fn turn(degrees: Int) {
 
 pub view Prompt() {
   <footer>
-    <p id="advice" role="status">{advice()}</p>
+    <p id="advice" role="status">
+      {advice()}
+      if hand.on_bench is some(fitting) and workshop.packing.fit_inside(fitting.fit.outer) is some(tenant) {
+        <small>" {name(tenant.inner)} will come out if you close {name(fitting.fit.inner)} up."</small>
+      }
+    </p>
     if hand.on_bench is some(fitting) {
       <div>
-        <button on.click={hand.let_go()}>"Put back"</button>
+        <button on.click={sheets.put_back()}>"Put back"</button>
         <button class="icon" aria-label="Turn left" on.click={turn(-15)}>
           <Icon name={icons.rotate_ccw}/>
         </button>

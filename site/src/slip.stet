@@ -40,7 +40,7 @@ view Tools() {
       <Icon name={icons.lightbulb}/>"Hint"
     </button>
     <button on.click={sheets.show(:solution)}><Icon name={icons.eye}/>"Show fewest"</button>
-    <button class="notebook" on.click={sheets.show(:notebook)}>
+    <button class="notebook" on.click={sheets.show(:notebook(none))}>
       <Icon name={icons.notebook_pen}/>"Notebook"
     </button>
     <button class="send" class.primary={workshop.is_at_target} on.click={sheets.send_off()}>

@@ -28,10 +28,10 @@ pub fn Sweep.is_whole(self) -> Bool {
   @high - @low >= 359
 }
 
-pub data Visit { fitting: Fitting, sweep: Sweep }
+pub data Visit { fitting: Fitting, sweep: Sweep, is_from_notebook: Bool }
 
-pub fn Visit.new(take fitting: Fitting) -> Visit {
-  Visit { sweep: Sweep(fitting.fit.pose.angle), fitting }
+pub fn Visit.new(take fitting: Fitting, is_from_notebook: Bool) -> Visit {
+  Visit { sweep: Sweep(fitting.fit.pose.angle), fitting, is_from_notebook }
 }
 
 // She has been let go. A fast drag of the ring can jump over her fit, so after a whole turn she

@@ -87,12 +87,14 @@ pub fn rule_out(pair: Pair) {
   if @play.mark_dead_end(pair) { save(progress_now()) }
 }
 
-// Returns false if the rules don't allow it.
+// Returns false if she doesn't fit, or if it would undo a fit that the player hasn't been shown.
 pub fn put(fit: Fit) -> Bool {
+  shown = @packing.in_the_way(fit)
+
   // The bench has counted it, but the saved finds may have been lost since.
   _ = count_fit(fit)
   before = copy @packing.fits
-  if not @play.put(fit) { return false }
+  if @packing.in_the_way(fit) != shown or not @play.move_in(fit) { return false }
   @history.record(before)
   finish_change()
   true

@@ -1,0 +1,114 @@
+// Trying a pair by pressing its entry in the notebook.
+import json
+import test_tabs { BrowserTab, css, open_tab }
+import ./ledger { Ledger, Progress }
+import ./player {
+  Reading, advice, drag_over, listed_nests, open_batch, pack, read_notebook, read_open_notebook,
+  score, try_entry, try_in, turn_until_clear,
+}
+import ./samples { upright }
+
+with test_tabs
+
+test "trying a pair changes no nest, and closing her up brings out the doll who was named" {
+  set_time_limit(180s)
+  tab = open_tab("/")
+  open_batch(tab, 2)
+  pack(tab, "Juno", "Hana")
+  expect read_notebook(tab).allows == 3
+  try_entry(tab, "Juno", "Ines")
+  expect turn_until_clear(tab) and advice(tab) == "Juno clears Ines's wall all the way round!"
+  tab.click("Put back")
+  expect read_open_notebook(tab).allows == 3 and listed_nests(tab) == ["Hana Juno", "Ines", "Katya"]
+
+  warning = " Juno will come out if you close Katya up."
+  tab.click("Katya in Hana: Untried")
+  expect advice(tab).ends_with(warning)
+  tab.click("Turn right")
+  expect advice(tab) == "Katya clears Hana's wall all the way round!" + warning
+  tab.click("Close her up")
+  expect listed_nests(tab) == ["Hana Katya", "Ines", "Juno"] and read_notebook(tab).allows == 2
+
+  drag_over(tab, 2, 1)
+  tab.pointer_up()
+  expect listed_nests(tab) == ["Hana Katya", "Ines Juno"] and score(tab) == ["2", "2"]
+  for _ in 0..2 { tab.click("Undo") }
+  expect listed_nests(tab) == ["Hana Juno", "Ines", "Katya"]
+  expect read_notebook(tab).marked
+    == ["Juno in Hana: Fits, packed now", "Juno in Ines: Fits", "Katya in Hana: Fits"]
+}
+
+fn move_in(tab: BrowserTab, inner: Str, outer: Str) {
+  try_entry(tab, inner, outer)
+  expect turn_until_clear(tab)
+  tab.click("Close her up")
+}
+
+test "she moves with all that she holds, even within her own nest, in one step for Undo" {
+  set_time_limit(180s)
+  tab = open_tab("/")
+  open_batch(tab, 3)
+  tab.click("Show fewest")
+  tab.click("Pack them this way")
+  nests: List<Text> = ["Olga Queenie Tilda", "Petra Rosa Sonya"]
+  expect listed_nests(tab) == nests
+  packed = ["Queenie in Olga", "Rosa in Petra", "Sonya in Rosa", "Tilda in Queenie"].map(
+    pair => "{pair}: Fits, packed now"
+  )
+  expect read_notebook(tab) == Reading { untried: 11, marked: packed, allows: 2 }
+  tab.click("Notebook")
+  expect packed.all(entry => tab.is_disabled(entry)) and tab.count(css(".entry:disabled")) == 4
+  tab.click("Close")
+
+  move_in(tab, "Rosa", "Olga")
+  expect listed_nests(tab) == ["Olga Rosa Sonya", "Petra", "Queenie Tilda"]
+  tab.click("Undo")
+  expect listed_nests(tab) == nests
+  move_in(tab, "Tilda", "Olga")
+  expect listed_nests(tab) == ["Olga Tilda", "Petra Rosa Sonya", "Queenie"]
+}
+
+test "a pair with no way found can be tried again, and is Fits for good if she clears" {
+  set_time_limit(180s)
+  tab = open_tab("/")
+  open_batch(tab, 7)
+  try_in(tab, "Yana", "Sonya")
+  tab.click("Hint")
+  tab.click("Put back")
+  expect read_notebook(tab).marked == ["Yana in Sonya: No way found"]
+  try_entry(tab, "Yana", "Sonya")
+  expect turn_until_clear(tab)
+  tab.click("Put back")
+  tab.reload()
+  expect read_notebook(tab) == Reading { untried: 35, marked: ["Yana in Sonya: Fits"], allows: 8 }
+  tab.click("Show fewest")
+  expect tab.has_text(css("dialog p"), "the 22 pairs")
+  tab.click("Back to the shelves")
+  try_in(tab, "Yana", "Sonya")
+  expect not tab.is_disabled("Close her up")
+}
+
+test "only a pair from the notebook goes back to it, by the button or by Escape, even after a hint" {
+  set_time_limit(120s)
+  tab = open_tab("/")
+  try_entry(tab, "Bruna", "Agata")
+  tab.click("Hint")
+  tab.press("escape")
+  expect tab.is_focused("Bruna in Agata: Fits")
+  tab.click("Close")
+  try_in(tab, "Bruna", "Agata")
+  tab.click("Put back")
+  expect tab.count(css("dialog, #bench")) == 0
+}
+
+test "in a tab that slept, closing her up never brings out a doll who wasn't named" {
+  set_time_limit(120s)
+  tab = open_tab("/")
+  try_entry(tab, "Bruna", "Agata")
+  expect turn_until_clear(tab)
+  var elsewhere = Ledger {}
+  elsewhere.batches[1] = Progress { fits: [upright(2, 0)] }
+  tab.store(:local, "odd-dolls", json.encode(elsewhere), is_heard: false)
+  tab.click("Close her up")
+  expect listed_nests(tab) == ["Agata Cleo", "Bruna"] and tab.count(css("#bench")) == 0
+}
