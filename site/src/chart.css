@@ -19,6 +19,7 @@ thead :is(th, td) { position: sticky; top: -24px; background: var(--paper); text
 thead th { --portrait: 40px; width: 5rem }
 thead div { display: grid; justify-items: center }
 thead td { padding-right: 8px; color: #7a6547; text-align: end }
+tbody tr { background: var(--paper) }
 tbody tr:focus-within { background: #efdfba }
 tbody th { --portrait: 38px; display: flex; align-items: center; gap: 4px; padding-right: 8px; white-space: nowrap }
 th :is(b, small) { display: block }
@@ -35,10 +36,9 @@ small { color: #7a6547; font-size: 0.72rem; font-weight: 400 }
   thead { display: none }
 
   /* The Close button and the name of the row stay in sight. */
-  header, tbody th { position: sticky; background: var(--paper) }
-  header { top: -24px; z-index: 1; height: 48px }
-  tbody th { top: 24px }
-  tbody tr:focus-within th { background: inherit }
+  header, tbody th { position: sticky }
+  header { top: -24px; z-index: 1; height: 48px; background: var(--paper) }
+  tbody th { top: 24px; background: inherit }
 
   table, tbody { display: block }
   tbody tr { display: grid; grid-template-columns: repeat(auto-fill, minmax(60px, 1fr)); align-content: start; padding: 4px 0; border-top: 1px solid var(--rule) }

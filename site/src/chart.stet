@@ -1,5 +1,6 @@
 // The notebook's dialog, which has a row for each doll and a column for each larger one.
 import icons { Icon }
+import widgets/list_keys
 import ./figures { Portrait }
 import ./notebook { Mark }
 import ./packing { Pair }
@@ -7,6 +8,8 @@ import ./paper { Paper }
 import ./workshop
 
 fn name(doll: Int) -> Text { workshop.batch.name(doll) }
+
+fn is_packed_now(pair: Pair) -> Bool { workshop.packing.fits.any(fit => fit.pair() == pair) }
 
 // It opens at the entry that was just `tried`, if there is one.
 pub view Chart(tried: Pair?, on.choose: Pair, on.close) {
@@ -80,7 +83,7 @@ view Row(inner: Int, tried: Pair?, on.choose: Pair) {
 }
 
 view Entry(pair: Pair, mark: Mark, ...button) {
-  live is_packed = workshop.packing.fit_inside(pair.outer)?.inner == pair.inner
+  live is_packed = is_packed_now(pair)
   live words = "{name(pair.inner)} in {name(pair.outer)}: {mark.label}"
     + if @is_packed { ", packed now" } else { "" }
 
@@ -91,6 +94,7 @@ view Entry(pair: Pair, mark: Mark, ...button) {
     aria-label={@words}
     title={@words}
     disabled={@is_packed}
+    on.keydown={walk(event, pair)}
     ...
   >
     // A phone has no room for the columns, so there each entry shows whose hollow it's for.
@@ -98,6 +102,29 @@ view Entry(pair: Pair, mark: Mark, ...button) {
     <Sign mark={mark} is_packed={@is_packed}/>
     <span class="host-name">"in {name(pair.outer)}"</span>
   </button>
+}
+
+// Left and right go through all the entries in order, and up and down stay in one doll's column.
+fn walk(event: KeyEvent, from: Pair) {
+  if event.alt or event.ctrl or event.meta { return }
+  axis: list_keys.Axis = if event.key is "ArrowUp" | "ArrowDown" { :column } else { :row }
+  move = list_keys.move_for(event.key, axis) else return
+  event.prevent_default()
+  var line = List<Pair>()
+  for inner in 1..workshop.batch.size() {
+    for outer in 0..inner {
+      if axis == :row or outer == from.outer { line.push(Pair { inner, outer }) }
+    }
+  }
+
+  to = list_keys.item_after(
+    move,
+    line.find(from),
+    line.size,
+    :stop,
+    i => not is_packed_now(line[i]),
+  )
+  if to is some(i) { Window.focus("entry-{line[i].inner}-{line[i].outer}") }
 }
 
 view Sign(mark: Mark, is_packed: Bool = false) {

@@ -1,6 +1,7 @@
 // Trying a pair by pressing its entry in the notebook.
 import json
-import test_tabs { BrowserTab, css, open_tab }
+import test_tabs { BrowserTab, css, open_tab, wait }
+import ./batch { Batch }
 import ./ledger { Ledger, Progress }
 import ./player {
   Reading, advice, drag_over, listed_nests, open_batch, pack, read_notebook, read_open_notebook,
@@ -111,4 +112,89 @@ test "in a tab that slept, closing her up never brings out a doll who wasn't nam
   tab.store(:local, "odd-dolls", json.encode(elsewhere), is_heard: false)
   tab.click("Close her up")
   expect listed_nests(tab) == ["Agata Cleo", "Bruna"] and tab.count(css("#bench")) == 0
+}
+
+test "the arrow keys walk the chart, past the pairs that are packed" {
+  set_time_limit(120s)
+  tab = open_tab("/")
+  open_batch(tab, 2)
+  pack(tab, "Juno", "Hana")
+  tab.click("Notebook")
+  tab.focus("Ines in Hana: Untried")
+  for (key, entry) in [
+    ("up", "Ines in Hana"), ("down", "Katya in Hana"), ("right", "Katya in Ines"),
+    ("up", "Juno in Ines"), ("left", "Ines in Hana"), ("end", "Katya in Juno"),
+  ] {
+    tab.press(key)
+    expect tab.is_focused("{entry}: Untried")
+  }
+}
+
+fn open_batch_8_on_a_phone() -> BrowserTab {
+  tab = open_tab("/")
+  tab.resize(390, 800)
+  open_batch(tab, 8)
+  wait(1s)
+  tab
+}
+
+fn is_in_sight(tab: BrowserTab, target: Str) -> Bool {
+  box = tab.bounding_box(target)
+  box.x >= 0.0 and box.y >= 0.0 and box.x + box.width <= 390.0 and box.y + box.height <= 800.0
+}
+
+test "on a phone, each of 66 entries names its dolls, can be pressed, and is come back to" {
+  set_time_limit(300s)
+  inner = each(1..12)
+  batch = Batch(8)
+  tab = open_batch_8_on_a_phone()
+  tab.click("Notebook")
+  expect is_in_sight(tab, css("dialog h2")) and not tab.overflows_horizontally(css("dialog"))
+  expect tab.count(css(".entry")) == 66
+  row = css("tbody tr:nth-child({inner}) th b")
+  for outer in 0..inner {
+    entry = "#entry-{inner}-{outer}"
+    expect tab.texts(css("{entry} .host-name")) == ["in {batch.name(outer)}"]
+    expect tab.attribute(css("{entry} .doll"), "data-name") == batch.name(outer)
+    box = tab.bounding_box(css(entry))
+    expect box.width >= 44.0 and box.height >= 44.0
+
+    tab.click(css(entry))
+    expect tab.attribute(css("#bench .open"), "data-name") == batch.name(outer)
+    expect tab.attribute(css("#bench .guest .doll"), "data-name") == batch.name(inner)
+    tab.click("Put back")
+    expect tab.is_focused(css(entry)) and is_in_sight(tab, css(entry))
+    expect tab.texts(row) == [batch.name(inner)]
+      and is_in_sight(tab, row)
+      and is_in_sight(tab, "Close")
+  }
+}
+
+test "with the keyboard alone, a pair is chosen in the notebook, put back and closed up" {
+  set_time_limit(180s)
+  tab = open_batch_8_on_a_phone()
+  for _ in 0..40 {
+    if not tab.is_focused("Notebook") { tab.press("tab") }
+  }
+
+  for key in ["enter", "tab", "tab"] { tab.press(key) }
+  for _ in 0..10 { tab.press("down") }
+  expect tab.is_focused("Katya in Zoya: Untried")
+  for key in ["enter", "escape", "space"] { tab.press(key) }
+  wait(1s)
+  expect tab.is_focused(css("#bench")) and is_in_sight(tab, css("#bench"))
+  tab.press("enter")
+  expect score(tab)[0] == "11" and listed_nests(tab)[0] == "Zoya Katya"
+}
+
+test "on a phone that was scrolled down to the slip, an entry brings the whole bench into sight" {
+  set_time_limit(180s)
+  tab = open_batch_8_on_a_phone()
+  tab.resize(390, each(800, 500))
+  tab.scroll_by(css("aside"), 0.0, 300.0)
+  wait(1s)
+  expect not is_in_sight(tab, css("h1"))
+  try_entry(tab, "Agata", "Zoya")
+  wait(1s)
+  expect is_in_sight(tab, css("#bench")) and is_in_sight(tab, "Put back")
 }

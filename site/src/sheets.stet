@@ -21,9 +21,15 @@ pub fn show(sheet: Sheet) {
 
 pub fn send_off() { show(:receipt(workshop.send_off())) }
 
-fn try_entry(pair: Pair) {
+action try_entry(pair: Pair) {
+  restart if running
+
   @current = none
   hand.try_entry(pair)
+
+  // On a phone, the notebook may have been opened from further down the page.
+  await next_draw()
+  Window.scroll_into_view("workshop")
 }
 
 // A pair that came from the notebook goes back to it.
