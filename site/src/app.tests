@@ -16,6 +16,7 @@ test "the help lists the keys, and the choice of sound is remembered" {
   tab = open_tab("/")
   tab.click("How to play")
   expect tab.has_text(css("dialog"), "Turn her left")
+  expect tab.has_text(css("dialog"), "Look in the notebook.")
   tab.press("escape")
   tab.click("Turn sound off")
   tab.reload()

@@ -27,9 +27,21 @@ pub view Help(on.close) {
           " A roomy doll may be someone else's only home. "
           "To take a doll out, press her name on the packing slip."
         </li>
+        <li>
+          <b>"Look in the notebook."</b>
+          " A pair is marked Fits once she has cleared, and from then on she goes straight in. "
+          "It's marked No way found if a whole turn, or Hint, finds none. "
+          "The shelves show the marks of whoever you pick up, "
+          "and the notebook says how few nests your Fits would allow."
+        </li>
+        <li>
+          <b>"Press an entry there to try any pair,"</b>
+          " even if they're in nests. Nobody moves until you close her up. "
+          "She then brings all that she holds, and whoever was in that hollow comes out."
+        </li>
       </ol>
       <div>
-        <p>"Tab and Enter choose a doll, and Enter closes her up."</p>
+        <p>"Tab and Enter choose a doll, and Enter closes her up. The arrow keys also move around the notebook."</p>
         <shortcuts.Sheet commands={keys.all}/>
       </div>
     </div>
