@@ -2,14 +2,26 @@
 // the largest batch in two tabs, and compares what both of them show with plain lists of nests.
 import test_tabs { BrowserTab, css, open_tab }
 import ./batch { Batch }
-import ./player { listed_nests, open_batch, score, try_in }
+import ./player { Reading, listed_nests, open_batch, read_notebook, score, try_entry, try_in }
 
 with test_tabs
 
 // Each nest's dolls from the outside in, with the largest nest first.
 type Nests = List<List<Int>>
 
-type Move = put(inner: Int, outer: Int) | take_out(doll: Int) | unpack | undo | reload | switch_tab
+type Move =
+  | put(inner: Int, outer: Int)
+  | take_out(doll: Int)
+  | unpack
+  | undo
+  | reload
+  | switch_tab
+  | move(inner: Int, outer: Int)
+  | give_up(inner: Int, outer: Int)
+  | read_notebooks
+
+// Each is a doll and then her holder.
+type Pairs = List<(Int, Int)>
 
 fn with_put(nests: Nests, inner: Int, outer: Int) -> Nests {
   guest = nests.first_where(nest => nest[0] == inner) else panic("she isn't free")
@@ -30,6 +42,36 @@ fn with_taken_out(nests: Nests, doll: Int) -> Nests {
   parts.sorted_by(nest => nest[0])
 }
 
+fn with_moved(nests: Nests, inner: Int, outer: Int) -> Nests {
+  var freed = copy nests
+  for (tenant, holder) in packed_pairs(nests) {
+    if tenant == inner or holder == outer { freed = with_taken_out(freed, tenant) }
+  }
+
+  with_put(freed, inner, outer)
+}
+
+fn packed_pairs(nests: Nests) -> Pairs {
+  nests.flat_map(nest => List.filled_by(nest.size - 1, i => (nest[i + 1], nest[i])))
+}
+
+// Tries every choice of pairs that share no doll and no hollow.
+fn most_pairs(pairs: [(Int, Int)]) -> Int {
+  (inner, outer) = pairs.first() else return 0
+  others = pairs.filter(pair => pair.0 != inner and pair.1 != outer)
+  max(most_pairs(pairs[1..]), 1 + most_pairs(others))
+}
+
+fn reading_of(batch: Batch, nests: Nests, fits: Pairs, no_way: Pairs) -> Reading {
+  marked = Set.of((fits + no_way).sorted()).keys().map(pair => {
+    mark = if fits.has(pair) { "Fits" } else { "No way found" }
+    packed = if packed_pairs(nests).has(pair) { ", packed now" } else { "" }
+    "{batch.name(pair.0)} in {batch.name(pair.1)}: {mark}{packed}"
+  })
+
+  Reading { untried: 66 - marked.size, marked, allows: 12 - most_pairs(fits) }
+}
+
 fn expect_shown(tab: BrowserTab, batch: Batch, nests: Nests) {
   expect score(tab) == ["{nests.size}", "4"]
   expect listed_nests(tab) == nests.map(nest => nest.map(doll => batch.name(doll)).join(" "))
@@ -47,6 +89,7 @@ fn play(moves: [Move]) {
 
   apart: Nests = List.filled_by(12, doll => [doll])
   var nests = copy apart, earlier = List<Nests>(), in_use = 0
+  var fits = Pairs(), no_way = Pairs()
   for move in moves {
     tab = tabs[in_use]
     match move {
@@ -57,6 +100,28 @@ fn play(moves: [Move]) {
         tab.click("Close her up")
         earlier.push(nests)
         nests = with_put(nests, inner, outer)
+        fits.push((inner, outer))
+      }
+      :move(inner, outer) => {
+        try_entry(tab, batch.name(inner), batch.name(outer))
+        tab.click("Hint")
+        expect_shown(tab, batch, nests)
+        tab.click("Close her up")
+        earlier.push(nests)
+        nests = with_moved(nests, inner, outer)
+        fits.push((inner, outer))
+      }
+      :give_up(inner, outer) => {
+        try_entry(tab, batch.name(inner), batch.name(outer))
+        tab.click("Hint")
+        tab.click("Put back")
+        tab.click("Close")
+        no_way.push((inner, outer))
+      }
+      :read_notebooks => {
+        for either in tabs {
+          expect read_notebook(either) == reading_of(batch, nests, fits, no_way)
+        }
       }
       :take_out(doll) => {
         tab.click("Take out {batch.name(doll)}")
@@ -96,5 +161,17 @@ test "two tabs that take turns at the largest batch agree with plain lists" {
     :put(9, 5), :put(5, 2), :put(6, 1), :put(10, 6), :take_out(5), :undo,
     :switch_tab, :take_out(9), :put(9, 0), :put(11, 7), :unpack, :undo, :undo,
     :switch_tab, :take_out(6), :put(6, 1), :reload, :take_out(10), :undo,
+  ])
+}
+
+test "so do their notebooks, and the moves that are made from them" {
+  set_time_limit(300s)
+  play([
+    :put(9, 5), :put(5, 2), :put(6, 1), :put(10, 6), :give_up(1, 0), :read_notebooks,
+    // One doll leaves the middle of a nest, and another takes the place of her own holder.
+    :move(5, 0), :move(10, 1), :give_up(11, 10), :undo, :read_notebooks,
+    // She displaces a doll who holds another.
+    :switch_tab, :move(11, 0), :give_up(10, 9), :move(9, 0), :undo, :undo, :read_notebooks,
+    :unpack, :reload, :read_notebooks,
   ])
 }
