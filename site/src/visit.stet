@@ -25,6 +25,9 @@ pub fn Sweep.is_whole(self) -> Bool {
   // Each of the circle's angles comes before she'd have to go further than she has.
   claim result == every angle in 0..360 { @low + (angle - @low).floor_mod(360) <= @high }
 
+  // The angle that's just short of `low` is the last to be reached.
+  spec last = (@low - 1).floor_mod(360)
+  prove (last - @low).floor_mod(360) == 359
   @high - @low >= 359
 }
 
