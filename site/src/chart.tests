@@ -1,7 +1,7 @@
 import test_tabs { css, open_tab }
 import ./player {
-  Reading, advice, open_batch, pack, read_notebook, score, try_entry, try_in, turn_until_clear,
-  listed_nests,
+  Reading, advice, open_batch, pack, read_notebook, read_open_notebook, score, try_entry, try_in,
+  turn_until_clear, listed_nests,
 }
 
 with test_tabs
@@ -107,4 +107,15 @@ test "in a save from before the notebook, the packed pairs and the finds are Fit
   ]
   tab.click("Batches")
   expect tab.texts(css(".others small")) == ["sent in 8"]
+}
+
+test "a notebook that's open follows another tab" {
+  set_time_limit(120s)
+  (reader, packer) = (open_tab("/"), open_tab("/"))
+  reader.click("Notebook")
+  try_in(packer, "Cleo", "Agata")
+  expect read_open_notebook(reader)
+    == Reading { untried: 2, marked: ["Cleo in Agata: Fits"], allows: 2 }
+  packer.click("Close her up")
+  expect reader.is_disabled("Cleo in Agata: Fits, packed now")
 }

@@ -86,7 +86,8 @@ fn try_out(fit: Fit, from_notebook: Bool = false) {
   }
 }
 
-// Saving catches up with other tabs, which may clear the bench. She stays, unless her place is taken.
+// Saving catches up with other tabs, which may clear the bench. She stays, unless her place is
+// taken.
 fn keeping_the_bench(save: fn(Fit)) {
   visit = @on_visit else return
   fit = visit.fitting.fit

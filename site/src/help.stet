@@ -41,7 +41,9 @@ pub view Help(on.close) {
         </li>
       </ol>
       <div>
-        <p>"Tab and Enter choose a doll, and Enter closes her up. The arrow keys also move around the notebook."</p>
+        <p>
+          "Tab and Enter choose a doll, and Enter closes her up. The arrow keys also move around the notebook."
+        </p>
         <shortcuts.Sheet commands={keys.all}/>
       </div>
     </div>

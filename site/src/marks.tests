@@ -83,6 +83,9 @@ test "while a doll is chosen or carried, each other nest shows her mark for its 
   expect tags(tab) == ["", "", "", ""]
   drag_over(tab, 3, 2)
   expect tags(tab) == ["Fits", "No way found", "", ""]
+  expect tab.attribute(css("#nest-0"), "aria-describedby")
+    == tab.attribute(css(".tag.fits text"), "id")
+  expect tab.attribute(css("#nest-2"), "aria-describedby") is none
   tab.press("escape")
   tab.pointer_up()
 

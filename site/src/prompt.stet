@@ -34,8 +34,11 @@ pub view Prompt() {
   <footer>
     <p id="advice" role="status">
       {advice()}
-      if hand.on_bench is some(fitting) and workshop.packing.fit_inside(fitting.fit.outer) is some(tenant) {
-        <small>" {name(tenant.inner)} will come out if you close {name(fitting.fit.inner)} up."</small>
+      if hand.on_bench is some(fitting)
+          and workshop.packing.fit_inside(fitting.fit.outer) is some(tenant) {
+        <small>
+          " {name(tenant.inner)} will come out if you close {name(fitting.fit.inner)} up."
+        </small>
       }
     </p>
     if hand.on_bench is some(fitting) {

@@ -42,7 +42,11 @@ pub view OpenSheet() {
     match sheet {
       :batches => <Picker on.close={@current = none}/>
       :help => <Help on.close={@current = none}/>
-      :notebook(tried) => <Chart tried={tried} on.choose={try_entry(value)} on.close={@current = none}/>
+      :notebook(tried) => <Chart
+        tried={tried}
+        on.choose={try_entry(value)}
+        on.close={@current = none}
+      />
       :receipt(sent) => {
         <Receipt sent={sent} on.close={@current = none} on.show_fewest={show(:solution)}/>
       }

@@ -146,7 +146,7 @@ view StandingNest(nest: [Int]) {
       role="button"
       tabindex="0"
       aria-label={nest.map(doll => workshop.batch.name(doll)).join(" holding ")}
-      aria-describedby="tag-{@shell}"
+      aria-describedby={if @mark == :untried { none } else { "tag-{@shell}" }}
       aria-pressed={hand.chosen == @shell}
       class.hinted={nest.any(doll => hand.hinted.has(doll))}
       class.away={hand.carried?.doll == @shell}
@@ -180,7 +180,9 @@ view Tag(shell: Int, mark: Mark, foot: Vec) {
     } else {
       <rect x="-31" y="-32" width="62" height="29" rx="3"/>
       <path d="M-26 -21l7 7m0 -7l-7 7"/>
-      <text id="tag-{shell}"><tspan x="7" y="-23">"No way "</tspan><tspan x="7" y="-12">"found"</tspan></text>
+      <text id="tag-{shell}">
+        <tspan x="7" y="-23">"No way "</tspan><tspan x="7" y="-12">"found"</tspan>
+      </text>
     }
   </g>
 }
