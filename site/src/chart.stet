@@ -92,7 +92,6 @@ view Entry(pair: Pair, mark: Mark, ...button) {
     class="plain mark entry {mark.name}"
     class.packed={@is_packed}
     aria-label={@words}
-    title={@words}
     disabled={@is_packed}
     on.keydown={walk(event, pair)}
     ...
