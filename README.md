@@ -14,21 +14,20 @@ It's a page of HTML and SVG, written in Stet. Stet's pages are experimental, and
 1. Drag a doll onto a larger one, or tap one and then the other. If she fits as she's dropped, she goes straight in.
 2. Otherwise turn her with the ring, the wheel or the arrow keys, until none of her edge is red. The wall nudges her inward, and you can slide her too. Then close her up.
 3. Mind who's left over. To take a doll out again, press her name on the packing slip.
-4. Send the batch off, to compare your nests with the fewest found.
+4. Look in the notebook to see who fits whom, and to try any pair without breaking up a nest.
+5. Send the batch off, to compare your nests with the fewest found.
 
 **Hint** suggests one move, and **Show fewest** shows every placement behind the target. Nests and best scores are kept in the browser, and using help costs nothing. **Batches** opens the order book, which has the eight chosen batches and then every other that has been sent. A best score has a star while it matches the fewest found.
 
 ## The notebook
 
-**Notebook** opens a chart with an entry for each doll in each larger doll. An entry is Untried, Fits or No way found, and shows if that pair is packed now. Each row counts a doll's homes. The notebook also says how few nests the pairs marked Fits would allow, but not which to use.
+**Notebook** opens a chart with an entry for each doll in each larger doll. An entry is Untried, Fits or No way found, and shows if that pair is packed now. Each row counts a doll's homes. The notebook also says how few nests the pairs marked Fits would allow, but not which to use. Tab or the arrow keys move among the entries. On a phone each row wraps, and each entry has the larger doll's name and picture.
 
 - **Fits.** A pair is marked once the bench shows her clear, or she's packed there by any means. Show fewest and a hint on the shelves mark nothing. From then on she comes to that bench clear, and goes straight in when she's dropped there at any angle. Fits never goes back.
 - **No way found.** One whole turn settles a pair: every angle of the circle in one visit to the bench, by any mix of buttons, keys, wheel and ring. If she's known to fit, she has been shown clear by the time you let go. If she never cleared, the pair is marked, as it is when Hint on the bench knows no way. You can still try it, and it becomes Fits if she clears.
 - **On the shelves,** while a doll is chosen or carried, each other nest shows her mark for its innermost doll.
-- **Press an entry** to try that pair, even if either doll is in a nest, unless it's packed now. Put back returns to the notebook. Closing her up moves her there with all that she holds, and whoever was directly in that hollow goes to the shelves, in one step for Undo.
+- **Press an entry** to try that pair, even if either doll is in a nest, unless it's packed now. Put back returns to that entry. Closing her up moves her there with all that she holds. Whoever was directly in that hollow goes to the shelves with all that she still holds, and the bench names her beforehand. It's one step for Undo.
 - **Marks are saved** for each batch as they're made, and outlast Undo, Unpack all, sending and reloading. Two tabs share them, and Fits wins. A new mark leaves Undo and the bench alone. In a save from before the notebook, the packed pairs and the finds are Fits.
-
-It never misleads, whatever was saved. Every Fits has a placement that clears the wall, and no pair that's known to fit reads No way found. Its number of nests is never below the fewest found, and never above your own.
 
 ## The rules, and what's proved
 
@@ -40,6 +39,11 @@ It never misleads, whatever was saved. Every Fits has a placement that clears th
 | Any pair that the target counts can be fitted by turning alone. | The target has a pose that fits for each of its pairs. Given that pose, she clears at its angle wherever she was slid. A turn that reaches the angle ends with her clear, and one that leaves her stuck has gone its whole way, so a full circle can't miss. Letting go within four degrees of it clears her. | Handing the bench that pose, and turning the buttons, keys, wheel and ring into degrees. |
 | The target always comes with placements that can be shown. | The target is stored as a set of placements, which keeps the first two rules. Each of them is a known fit, and every known fit has passed the fit test. | Drawing and describing them. |
 | The target is the fewest nests under the fits that have been found. | No packing of the known pairs has fewer nests. Those pairs include all that the search finds, each saved find that really fits, each fit that the bench reports, and each pair that the player closes up, and no move loses one. So the player never has fewer nests than the target. A find changes no nest, and never raises the target. | The matching that picks the placements. Its answer is checked on every call, and it would panic sooner than give a wrong target. Tests run that check on every set of pairs among six dolls, and on random ones among twelve. How much the search finds is only tested too, and so are reporting each fit that the bench shows clear, and saving it. |
+| The notebook never misleads, whatever was saved. | Every Fits has a placement that has passed the fit test, and every packed pair is Fits. No pair that's known to fit reads No way found. | Drawing the entries, the counts of homes and the marks on the shelves. |
+| The notebook's number of nests is never below the fewest found, and never above your own. | Both, and that no packing of the pairs marked Fits has fewer. | Showing it. It comes from the same matching as the target, which is checked on every call. |
+| Marks are kept. | Packing, taking out and repacking lose no mark, and mark only what they're asked to pack. Loading brings back each saved mark that's true, makes each real find Fits, and marks nothing else but the packed pairs. | Marking a pair at the right moment, saving it, and sharing it between tabs without clearing Undo or the bench. |
+| One whole turn settles a pair. | The turn is whole just when all 360 angles lie between the furthest that she has gone each way. Given a pose that fits, she's then clear when she's let go. | Counting each gesture, handing the bench that pose, marking No way found, and bringing a Fits pair to the bench clear. |
+| Closing her up from the notebook moves only her and whoever was in that hollow. | She goes in just when she fits. She leaves her old hollow, whoever was in the new one comes out, and every other doll stays in the doll that she was in. | That trying changes no nest, naming who comes out, and that it's one step for Undo. |
 | Nests and best scores are kept. | Saved nests that keep the rules come back exactly, given the same dolls. Sending a batch again never makes its best score worse. The list for the order book has just the batches that were sent, once each and in order. | Writing to the browser's storage and reading it, saying when it can't be read, keeping two tabs in step, and showing the scores and stars on the receipt and in the order book. |
 | A batch's number always gives the same dolls. | Nothing. | Thirty batches are pinned corner by corner, among them the eight chosen ones. The rest come from the same code. |
 | A hint leads toward the target. | A hint is a move that the rules allow. | That there is one until the target is met, and that following them meets it. |
@@ -52,11 +56,14 @@ The proofs stop at the files that have no vars or views, and say nothing about a
 - A doll only goes in one of larger area, and one who's dropped on a nest is tried in its innermost doll.
 - The search starts from 18 angles and can miss a tight fit, so the target may not be the true fewest. A search of every degree finds more pairs in 19 of the first 200 batches, though no lower target there. Batch 817's is one too high until a player finds Rosa in Olga.
 - A fit is found as soon as the bench shows her clear. It's saved, and the target is worked out again with it, which leaves the nests and Undo alone. If the target drops, the page says so until the next press or drag.
+- Each move of the ring counts as the short way round. A fast drag tries only the angles that it lands on, so after a whole turn she drops into her known fit when she's let go. It can jump over a fit that the search missed too, and that pair reads No way found until she clears.
+- Untried isn't a mark, so the shelves show nothing for it. A saved No way found for a pair that's known to fit reads Untried.
+- Hint is off while the nests match the fewest found, on the bench too.
 - The first finger on a doll keeps her until it's lifted.
 - A batch can be sent at any time, and stays on the shelves to be improved. Its receipt shows it as it was sent.
 - The order book casts no batch to list it. It opens in about a fifth of a second with 500 batches sent, and in over two seconds with all 9999.
 - In batches 2 to 8, giving the largest hollow the largest doll that fits strands somebody. Later batches try to lay that trap, but only about a quarter manage it, and take about a second to cast.
-- Two tabs on one batch share its nests, finds and best score, and a change to the nests in one clears the other's Undo. If two tabs save within a few milliseconds, even on different batches, one change may be lost. A reload opens the batch that was last opened in any tab.
+- Two tabs on one batch share its nests, finds, marks and best score, and a change to the nests in one clears the other's Undo. If two tabs save within a few milliseconds, even on different batches, one change may be lost. A reload opens the batch that was last opened in any tab. A tab that's still running the page from before the notebook drops the marks when it saves.
 - If the save can't be read, every batch starts afresh, and a notice says so until the next save. That save first copies the old text to the key `odd-dolls.unread` in the browser's storage. The page has no way to bring it back.
 
 ## The code
@@ -65,17 +72,17 @@ It's all in site/src.
 
 | Part | Files |
 |-|-|
-| The rules, with their claims | geometry, doll, packing, target, game, and proofs/ |
+| The rules, with their claims | geometry, doll, packing, target, notebook, game, visit, and proofs/ |
 | Code that only proposes, for the rules to decide | search, depth_map, matching, hint, fitting, carry |
 | The batches | mold, foundry, catalog, batch |
 | State | workshop, hand, ledger, room, sheets, keys, sound |
-| Drawing | app, stage, bench, slip, prompt, figures, crate, and the dialogs picker, solution, receipt and help. They use paper, artwork, shelves, pointer and vector |
+| Drawing | app, stage, bench, slip, prompt, figures, crate, and the dialogs chart, picker, solution, receipt and help. They use paper, artwork, shelves, pointer and vector |
 
 The foundry sizes its dolls with the search. So a better search would cast other dolls for the same numbers, and spoil saved nests, unless the foundry keeps the old one.
 
-It uses Stet's look, icons, dialog, shortcuts and undo. It leaves out these parts:
+It uses Stet's look, icons, dialog, list_keys, shortcuts and undo. It leaves out these parts:
 
 - extra/gestures pans and zooms a whole picture, and has no turning.
-- extra/data_table sorts and filters rows of columns, and the order book is a grid of buttons in one fixed order.
+- extra/data_table sorts and filters rows of columns, and the order book is a grid of buttons in one fixed order. So is the notebook, which is a triangle whose columns are the batch's dolls, and not a record's fields.
 - Toasts would cover the dolls, and advice has to stay until it's acted on, so there's one status line.
-- Tooltips aren't needed, since every button but the two turning arrows has its words on it.
+- Tooltips aren't needed, since every button but the two turning arrows has its words on it, or in the notebook at the head of its row and column. A phone couldn't show them there anyway.
