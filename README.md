@@ -23,11 +23,12 @@ It's a page of HTML and SVG, written in Stet. Stet's pages are experimental, and
 
 **Notebook** opens a chart with an entry for each doll in each larger doll. An entry is Untried, Fits or No way found, and shows if that pair is packed now. Each row counts a doll's homes. The notebook also says how few nests the pairs marked Fits would allow, but not which to use. Tab or the arrow keys move among the entries. On a phone each row wraps, and each entry has the larger doll's name and picture.
 
-- **Fits.** A pair is marked once the bench shows her clear, or she's packed there by any means. Show fewest and a hint on the shelves mark nothing. From then on she comes to that bench clear, and goes straight in when she's dropped there at any angle. Fits never goes back.
+- **Fits.** A pair is marked once the bench shows her clear, or she's packed there by any means. Show fewest and a hint on the shelves mark nothing. From then on she comes to that bench clear, and goes straight in when she's dropped there at any angle. Fits only goes back when you start the batch afresh.
 - **No way found.** One whole turn settles a pair: every angle of the circle in one visit to the bench, by any mix of buttons, keys, wheel and ring. If she's known to fit, she has been shown clear by the time you let go. If she never cleared, the pair is marked, as it is when Hint on the bench knows no way. You can still try it, and it becomes Fits if she clears.
 - **On the shelves,** while a doll is chosen or carried, each other nest shows her mark for its innermost doll.
 - **Press an entry** to try that pair, even if either doll is in a nest, unless it's packed now. Put back returns to that entry. Closing her up moves her there with all that she holds. Whoever was directly in that hollow goes to the shelves with all that she still holds, and the bench names her beforehand. It's one step for Undo.
 - **Marks are saved** for each batch as they're made, and outlast Undo, Unpack all, sending and reloading. Two tabs share them, and Fits wins. A new mark leaves Undo and the bench alone. In a save from before the notebook, the packed pairs and the finds are Fits.
+- **Start afresh** lets you play a batch again, or hand it to a friend. It's disabled while every entry is Untried. It asks first, naming the batch and how many marks will go, and can't be undone. Declining, or Escape, changes nothing. If you agree, the notebook closes, every doll stands alone, every entry is Untried and Undo is cleared. That's saved at once, and another tab on the batch starts afresh too, with its bench and Undo cleared. A wiped mark stays gone until you make it again. Your best score stays in the order book, and no other batch changes.
 
 ## The rules, and what's proved
 
@@ -58,6 +59,8 @@ The proofs stop at the files that have no vars or views, and say nothing about a
 - A fit is found as soon as the bench shows her clear. It's saved, and the target is worked out again with it, which leaves the nests and Undo alone. If the target drops, the page says so until the next press or drag.
 - Each move of the ring counts as the short way round. A fast drag tries only the angles that it lands on, so after a whole turn she drops into her known fit when she's let go. It can jump over a fit that the search missed too, and that pair reads No way found until she clears.
 - Untried isn't a mark, so the shelves show nothing for it. A saved No way found for a pair that's known to fit reads Untried.
+- Starting afresh keeps the player's finds in the target, so the fewest found and the order book's star stay as they were. Such a pair is Untried again, and is like any that the search found: Show fewest and Hint know it, and it isn't news a second time.
+- If another tab changes the number of marks while Start afresh is asking, it asks again with the new number, or stops asking if there are none.
 - Hint is off while the nests match the fewest found, on the bench too.
 - The first finger on a doll keeps her until it's lifted.
 - A batch can be sent at any time, and stays on the shelves to be improved. Its receipt shows it as it was sent.
