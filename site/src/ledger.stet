@@ -3,23 +3,30 @@ import json { Json }
 import ./batch { Batch, BatchNumber, last_batch }
 import ./game { Game }
 import ./notebook { Notebook }
-import ./packing { Fit, is_legal }
+import ./packing { Fit, Pair, is_legal }
 import ./search { find_fits }
 
+pub type Count = Int where it >= 0
+
 // `finds` are the player's fits that the search missed, and `fewest` is the target when it was
-// saved.
+// saved. `fresh_starts` is how often the batch has been started afresh.
 pub data Progress {
   fits: List<Fit> = [],
   finds: List<Fit> = [],
   fewest: Int = 0,
   best_sent: Int? = none,
   notebook: Notebook = Notebook {},
+  fresh_starts: Count = 0,
 }
 
 pub Progress is Json
 
-// A save from before the notebook has no marks, but its finds are Fits.
-pub fn Progress.marks(self) -> Notebook { Notebook { ..@notebook, fits: @notebook.fits + @finds } }
+// A save from before the notebook has no marks, but its finds are Fits. They outlast a fresh start,
+// so after one only the notebook says what's marked.
+pub fn Progress.marks(self) -> Notebook {
+  if @fresh_starts > 0 { return @notebook }
+  Notebook { ..@notebook, fits: @notebook.fits + @finds }
+}
 
 pub fn Progress.note_sent(edit self, nest_count: Int) {
   // Sending a batch again never loses a better score.
@@ -81,9 +88,14 @@ pub fn Ledger.resume(self, batch: Batch) -> Game {
     if fit.is_real(dolls) { result.target.known.has(fit) }
   }
 
-  // The true marks come back, the finds are Fits, and nothing else is marked but the packed pairs.
-  claim every fit in saved.notebook.fits + saved.finds {
+  // The true marks come back, the finds are Fits until the batch is started afresh, and nothing
+  // else is marked but the packed pairs.
+  claim every fit in saved.notebook.fits {
     if fit.is_real(dolls) { result.notebook.has_fit(fit.pair()) }
+  }
+
+  claim every fit in saved.finds {
+    if fit.is_real(dolls) and saved.fresh_starts == 0 { result.notebook.has_fit(fit.pair()) }
   }
 
   claim every pair in saved.notebook.dead_ends {
@@ -93,7 +105,9 @@ pub fn Ledger.resume(self, batch: Batch) -> Game {
   }
 
   claim every fit in result.notebook.fits {
-    saved.fits.has(fit) or saved.finds.has(fit) or saved.notebook.fits.has(fit)
+    saved.fits.has(fit)
+      or saved.notebook.fits.has(fit)
+      or (saved.finds.has(fit) and saved.fresh_starts == 0)
   }
 
   claim every pair in result.notebook.dead_ends { saved.notebook.dead_ends.has(pair) }
@@ -103,4 +117,38 @@ pub fn Ledger.resume(self, batch: Batch) -> Game {
   game.repack(progress.fits)
   game.recall(progress.marks())
   game
+}
+
+// Empties every doll of a batch, and wipes its marks.
+pub fn Ledger.start_afresh(edit self, batch: Batch) {
+  spec before = (old self).progress(batch.number)
+
+  // It's loaded with every doll alone and every entry Untried, and other tabs can tell why.
+  claim @resume(batch).packing.fits.is_empty()
+  claim every pair: Pair { @resume(batch).mark(pair) == :untried }
+  claim @progress(batch.number).fresh_starts == before.fresh_starts + 1
+
+  // It loses no best score or star, and no pair that the target counted.
+  claim @progress(batch.number).best_sent == before.best_sent
+  claim @progress(batch.number).fewest == before.fewest
+  claim every fit in (old self).resume(batch).target.known { @resume(batch).target.known.has(fit) }
+
+  // No other batch changes.
+  claim every number: Int {
+    number == batch.number or @batches.get(number) == (old @batches).get(number)
+  }
+
+  claim @current == old @current
+
+  // The target also counts a pair that was only saved as packed or marked, so that becomes a find.
+  searched = find_fits(batch.dolls.value)
+  finds = @resume(batch).target.known.filter(fit => not searched.has(fit))
+  progress = @progress(batch.number)
+  @batches[batch.number] = Progress {
+    ..progress,
+    fits: [],
+    finds,
+    notebook: Notebook {},
+    fresh_starts: progress.fresh_starts + 1,
+  }
 }
