@@ -22,14 +22,15 @@ body { background: var(--deep) }
 
 h1, h2 { font-family: var(--font-heading); letter-spacing: 0 }
 
-:is(aside, dialog) button:not(.primary, .plain, .link) {
+:is(aside, dialog) button:not(.primary, .danger, .plain, .link) {
   background: #efdfba;
 
   &:enabled:hover { background: #e4d0a2 }
 }
 
-dialog.sheet-of-paper { width: min(52rem, 100vw - 16px); max-width: none; background: var(--paper); color: var(--ink) }
-dialog.sheet-of-paper::backdrop { background: #071416b8 }
+dialog:is(.sheet-of-paper, .confirm) { background: var(--paper); color: var(--ink) }
+dialog.sheet-of-paper { width: min(52rem, 100vw - 16px); max-width: none }
+dialog:is(.sheet-of-paper, .confirm)::backdrop { background: #071416b8 }
 .sheet-of-paper h2 { margin: 0 0 6px; font-size: 1.8rem; line-height: 1.15 }
 .sheet-of-paper p { max-width: none; margin: 0 }
 .sheet-of-paper footer { display: flex; flex-wrap: wrap; justify-content: end; gap: 8px; margin-top: 18px }

@@ -1,9 +1,17 @@
 // Starting a batch afresh.
+import json
+import test_tabs { BrowserTab, css, open_tab, wait }
 import ./batch { Batch }
 import ./doll { Pose }
 import ./ledger { Ledger, Progress }
 import ./notebook { Notebook }
 import ./packing { Fit, Pair }
+import ./player {
+  Reading, advice, angle, listed_nests, open_batch, pack, pick, read_notebook, read_open_notebook,
+  score, start_afresh, try_in,
+}
+
+with test_tabs
 
 // The search finds 21 pairs in batch 7, and misses this one.
 const yana_in_sonya = Fit { inner: 6, outer: 1, pose: Pose { x: -4, y: -140, angle: 358 } }
@@ -29,4 +37,218 @@ test "however a find was saved, a fresh start wipes its mark and keeps it in the
   game = ledger.resume(batch)
   expect game.notebook == Notebook {} and game.packing.nest_count() == 9
   expect game.target.known.size == 22
+}
+
+const question = css("dialog.confirm")
+
+fn open_on_batch(number: Int) -> BrowserTab {
+  tab = open_tab("/")
+  open_batch(tab, number)
+  tab
+}
+
+fn give_up_on_ines(tab: BrowserTab) {
+  try_in(tab, "Ines", "Hana")
+  tab.click("Hint")
+  tab.click("Put back")
+}
+
+fn pack_the_fewest(tab: BrowserTab) {
+  tab.click("Show fewest")
+  tab.click("Pack them this way")
+}
+
+fn expect_asked(tab: BrowserTab, batch: Int, marks: Str) {
+  expect tab.texts(css("dialog.confirm :is(h2, p)")) == [
+    "Start batch {batch} afresh?",
+    "{marks} will go, and every doll will stand alone. Your best score stays. This can't be undone.",
+  ]
+}
+
+fn saved_text(tab: BrowserTab) -> Text { tab.stored(:local, "odd-dolls") else panic("no save") }
+
+test "Start afresh is disabled just while every entry is Untried" {
+  set_time_limit(120s)
+  tab = open_on_batch(2)
+  tab.click("Notebook")
+  expect tab.is_disabled("Start afresh")
+  tab.click("Close")
+  give_up_on_ines(tab)
+  tab.click("Notebook")
+  tab.click("Start afresh")
+  expect_asked(tab, 2, "1 mark")
+  tab.click("Yes, start afresh")
+  expect tab.count(css("dialog")) == 0 and advice(tab) == "Batch 2 has been started afresh."
+  tab.click("Notebook")
+  expect read_open_notebook(tab) == Reading { untried: 6, allows: 4 }
+  expect tab.is_disabled("Start afresh")
+}
+
+test "declining, or Escape, returns to the notebook with nothing changed" {
+  set_time_limit(120s)
+  tab = open_on_batch(2)
+  give_up_on_ines(tab)
+  pack(tab, "Juno", "Hana")
+  before = saved_text(tab)
+  tab.click("Notebook")
+  for is_escape in [false, true] {
+    tab.click("Start afresh")
+    expect_asked(tab, 2, "2 marks")
+    if is_escape { tab.press("escape") } else { tab.click("Keep my marks") }
+    expect tab.count(question) == 0 and tab.is_focused("Start afresh")
+    expect read_open_notebook(tab).marked
+      == ["Ines in Hana: No way found", "Juno in Hana: Fits, packed now"]
+  }
+
+  tab.click("Close")
+  expect listed_nests(tab) == ["Hana Juno", "Ines", "Katya"] and saved_text(tab) == before
+  tab.click("Undo")
+  expect listed_nests(tab) == ["Hana", "Ines", "Juno", "Katya"]
+}
+
+test "the question counts the entries that show a mark, whatever was saved" {
+  set_time_limit(120s)
+  tab = open_on_batch(7)
+
+  // One pair has both marks, one is known to fit, one is listed twice, and one has no entry.
+  dead_ends =
+    [(6, 1), (8, 0), (1, 0), (1, 0), (0, 1)].map(((inner, outer)) => Pair { inner, outer })
+  var ledger = Ledger { current: 7 }
+  ledger.batches[7] = Progress { finds: [yana_in_sonya], notebook: Notebook { dead_ends } }
+  tab.store(:local, "odd-dolls", json.encode(ledger))
+  tab.click("Notebook")
+  expect read_open_notebook(tab).marked == ["Sonya in Rosa: No way found", "Yana in Sonya: Fits"]
+  tab.click("Start afresh")
+  expect_asked(tab, 7, "2 marks")
+}
+
+test "a fresh start empties the dolls, the notebook and Undo, and keeps the best score" {
+  set_time_limit(120s)
+  tab = open_on_batch(2)
+  pack(tab, "Juno", "Ines")
+  pack(tab, "Katya", "Hana")
+  tab.click("Send off 2 nests")
+  tab.click("Back to the shelves")
+  start_afresh(tab)
+  for _ in 0..2 {
+    expect score(tab) == ["4", "2"] and tab.is_disabled("Undo")
+    expect read_notebook(tab) == Reading { untried: 6, allows: 4 }
+    tab.click("Batches")
+    expect tab.texts(css(".order:nth-child(2) small")) == ["4 dolls, sent in 2 ★"]
+    tab.reload()
+  }
+}
+
+test "after a fresh start a pair has to be tried as it was the first time, and is marked as usual" {
+  set_time_limit(120s)
+  tab = open_on_batch(2)
+  pack(tab, "Juno", "Ines")
+  start_afresh(tab)
+  pick(tab, "Juno")
+  expect tab.count(css(".tag")) == 0
+  pick(tab, "Ines")
+  expect angle(tab) == "0"
+  for _ in 0..6 {
+    expect tab.is_disabled("Close her up")
+    tab.click("Turn right")
+  }
+
+  expect tab.is_enabled("Close her up")
+  tab.click("Put back")
+  tab.reload()
+  expect read_notebook(tab) == Reading { untried: 5, marked: ["Juno in Ines: Fits"], allows: 3 }
+  pick(tab, "Juno")
+  expect tab.count(css(".tag")) == 1
+}
+
+test "a fresh start changes no other batch" {
+  set_time_limit(120s)
+  tab = open_tab("/")
+  pack(tab, "Cleo", "Agata")
+  open_batch(tab, 3)
+  pack_the_fewest(tab)
+  start_afresh(tab)
+  expect score(tab)[0] == "6" and read_notebook(tab) == Reading { untried: 15, allows: 6 }
+  open_batch(tab, 1)
+  expect listed_nests(tab) == ["Agata Cleo", "Bruna"]
+  expect read_notebook(tab).marked == ["Cleo in Agata: Fits, packed now"]
+}
+
+// This is as the last version without a notebook saved it, so it mustn't be brought up to date.
+const sent_with_a_find = concat([
+  `{"current":817,"batches":[[817,{"fits":[],`,
+  `"finds":[{"inner":5,"outer":2,"pose":{"x":26,"y":-30,"angle":0}}],"fewest":3,"best_sent":3}]]}`,
+]).utf8_lossy()
+
+test "a find that lowered the target still counts, but is Untried until she clears again" {
+  set_time_limit(180s)
+  tab = open_tab("/")
+  tab.store(:local, "odd-dolls", sent_with_a_find)
+  tab.reload()
+  expect read_notebook(tab).marked == ["Rosa in Olga: Fits"]
+  start_afresh(tab)
+  tab.click("Send off 9 nests")
+  tab.reload()
+  expect score(tab) == ["9", "3"] and read_notebook(tab) == Reading { untried: 36, allows: 9 }
+  tab.click("Batches")
+  expect tab.texts(css(".others small")) == ["sent in 3 ★"]
+  tab.click("Close")
+
+  try_in(tab, "Rosa", "Olga")
+  expect advice(tab) == "Rosa clears Olga's wall all the way round!"
+  tab.reload()
+  expect read_notebook(tab).marked == ["Rosa in Olga: Fits"]
+}
+
+test "while the storage is full, a fresh start still holds in its own tab" {
+  set_time_limit(120s)
+  tab = open_on_batch(2)
+  pack(tab, "Juno", "Hana")
+  tab.set_storage_full(true)
+  start_afresh(tab)
+  give_up_on_ines(tab)
+  expect read_notebook(tab)
+    == Reading { untried: 5, marked: ["Ines in Hana: No way found"], allows: 4 }
+}
+
+fn is_in_sight(tab: BrowserTab, target: Str, height: F64 = 800.0) -> Bool {
+  box = tab.bounding_box(target)
+  box.x >= 0.0 and box.y >= 0.0 and box.x + box.width <= 390.0 and box.y + box.height <= height
+}
+
+test "on a phone, the keyboard alone starts afresh, and the whole question is in sight" {
+  set_time_limit(180s)
+  tab = open_tab("/")
+  tab.resize(390, 800)
+  open_batch(tab, 8)
+  pack_the_fewest(tab)
+  for key in ["tab", "enter", "tab", "tab"] { tab.press(key) }
+  expect tab.is_focused("Start afresh") and is_in_sight(tab, "Start afresh")
+
+  // Escape closes only the question, and so does a second Enter.
+  for key in ["enter", "escape", "enter", "enter", "space"] { tab.press(key) }
+  wait(1s)
+  expect_asked(tab, 8, "8 marks")
+  for part in [question, css("dialog.confirm h2"), css("dialog.confirm p"), "Yes, start afresh"] {
+    expect is_in_sight(tab, part)
+  }
+
+  for key in ["tab", "enter"] { tab.press(key) }
+  wait(1s)
+  expect score(tab)[0] == "12" and tab.is_focused("Notebook") and is_in_sight(tab, css("#advice"))
+  expect read_notebook(tab) == Reading { untried: 66, allows: 12 }
+}
+
+test "on a phone that was scrolled down to the slip, a fresh start brings the shelves into sight" {
+  set_time_limit(180s)
+  tab = open_tab("/")
+  tab.resize(390, 500)
+  open_batch(tab, 8)
+  pack_the_fewest(tab)
+  tab.scroll_by(css("aside"), 0.0, 300.0)
+  wait(1s)
+  expect not is_in_sight(tab, css("h1"))
+  start_afresh(tab)
+  wait(1s)
+  expect is_in_sight(tab, css("main"), height: 500.0)
 }

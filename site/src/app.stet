@@ -1,3 +1,4 @@
+import widgets/dialog
 import ./bench { Bench }
 import ./hand
 import ./keys
@@ -6,6 +7,9 @@ import ./sheets { OpenSheet }
 import ./slip { Slip }
 import ./stage { Stage }
 import ./workshop
+
+// Starting afresh can't be undone, so it always asks first.
+claim before workshop.start_afresh() { dialog.confirm returned true }
 
 // On a phone, a batch is chosen from further down the page.
 task show_each_batch {
@@ -40,6 +44,7 @@ view Page() {
     </main>
     <Slip/>
     <OpenSheet/>
+    <dialog.ConfirmDialog/>
   </div>
 }
 

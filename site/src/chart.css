@@ -1,7 +1,8 @@
 header { display: flex; align-items: center; justify-content: space-between; margin: 0 }
 h2 { outline: none }
 
-.key { display: flex; flex-wrap: wrap; gap: 4px 14px; margin: 10px 0; padding: 0; font-size: 0.87rem; list-style: none }
+.tools { display: flex; flex-wrap: wrap; align-items: center; justify-content: space-between; gap: 8px; margin: 10px 0 }
+.key { display: flex; flex-wrap: wrap; gap: 4px 14px; margin: 0; padding: 0; font-size: 0.87rem; list-style: none }
 .key li { display: flex; align-items: center; gap: 5px; margin: 0 }
 .key .mark { width: 24px; height: 24px }
 

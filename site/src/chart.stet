@@ -1,6 +1,7 @@
 // The notebook's dialog, which has a row for each doll and a column for each larger one.
 import icons { Icon }
 import widgets/list_keys
+import ./afresh { StartAfresh }
 import ./figures { Portrait }
 import ./notebook { Mark }
 import ./packing { Pair }
@@ -12,7 +13,7 @@ fn name(doll: Int) -> Text { workshop.batch.name(doll) }
 fn is_packed_now(pair: Pair) -> Bool { workshop.packing.fits.any(fit => fit.pair() == pair) }
 
 // It opens at the entry that was just `tried`, if there is one.
-pub view Chart(tried: Pair?, on.choose: Pair, on.close) {
+pub view Chart(tried: Pair?, on.choose: Pair, on.fresh_start, on.close) {
   live allowed = workshop.nests_allowed()
   live doll_count = workshop.batch.size()
 
@@ -26,14 +27,17 @@ pub view Chart(tried: Pair?, on.choose: Pair, on.close) {
       {next_step(@allowed)}
     </p>
     <p>"Press an entry to try that pair, even if they're in nests."</p>
-    <ul class="key" aria-label="Key">
-      for mark in Mark.all {
-        <li><span class="mark {mark.name}"><Sign mark={mark}/></span>{mark.label}</li>
-      }
-      <li>
-        <span class="mark fits packed"><Sign mark={:fits} is_packed={true}/></span>"Packed now"
-      </li>
-    </ul>
+    <div class="tools">
+      <ul class="key" aria-label="Key">
+        for mark in Mark.all {
+          <li><span class="mark {mark.name}"><Sign mark={mark}/></span>{mark.label}</li>
+        }
+        <li>
+          <span class="mark fits packed"><Sign mark={:fits} is_packed={true}/></span>"Packed now"
+        </li>
+      </ul>
+      <StartAfresh on.done={on.fresh_start()}/>
+    </div>
     <table aria-label="Who fits in whom">
       <thead>
         <tr>

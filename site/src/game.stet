@@ -163,6 +163,14 @@ pub fn Game.mark(self, pair: Pair) -> Mark {
   :untried
 }
 
+// The entries that aren't Untried, each of them once.
+pub fn Game.marked_pairs(self) -> Set<Pair> {
+  claim every pair: Pair { result.has(pair) == (@mark(pair) != :untried) }
+
+  listed = @notebook.fits.map(fit => fit.pair()) + @notebook.dead_ends
+  Set.of(listed.filter(pair => @mark(pair) != :untried))
+}
+
 // Marks a pair Fits, and counts it as found. Returns false if it isn't real, or was marked already.
 pub fn Game.mark_fit(edit self, fit: Fit) -> Bool {
   claim result == (fit.is_real(@packing.dolls.value) and not (old @notebook).has_fit(fit.pair()))

@@ -36,6 +36,10 @@ pub fn let_go() {
   @hinted = []
 }
 
+pub fn announce_fresh_start() {
+  @remark = "Batch {workshop.batch.number} has been started afresh."
+}
+
 // A fresh press or drag ends the news.
 pub fn begin_gesture() { @news = none }
 

@@ -91,3 +91,7 @@ pub fn try_entry(tab: BrowserTab, inner: Str, outer: Str) {
   tab.click("Notebook")
   tab.click(css(".entry[aria-label^='{inner} in {outer}:']"))
 }
+
+pub fn start_afresh(tab: BrowserTab) {
+  for button in ["Notebook", "Start afresh", "Yes, start afresh"] { tab.click(button) }
+}

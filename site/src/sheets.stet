@@ -26,8 +26,18 @@ action try_entry(pair: Pair) {
 
   @current = none
   hand.try_entry(pair)
+  await show_workshop()
+}
 
-  // On a phone, the notebook may have been opened from further down the page.
+action show_fresh_start() {
+  restart if running
+
+  @current = none
+  await show_workshop()
+}
+
+// On a phone, the notebook may have been opened from further down the page.
+fn show_workshop() {
   await next_draw()
   Window.scroll_into_view("workshop")
 }
@@ -45,6 +55,7 @@ pub view OpenSheet() {
       :notebook(tried) => <Chart
         tried={tried}
         on.choose={try_entry(value)}
+        on.fresh_start={show_fresh_start()}
         on.close={@current = none}
       />
       :receipt(sent) => {

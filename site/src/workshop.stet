@@ -30,6 +30,9 @@ pub fn next_hint() -> Hint? { hint_for(@play) }
 
 pub fn mark(pair: Pair) -> Mark { @play.mark(pair) }
 
+// How many of the notebook's entries aren't Untried.
+pub fn mark_count() -> Int { @play.marked_pairs().size }
+
 pub fn nests_allowed() -> Int { @play.notebook_target().nest_count() }
 
 pub fn progress(number: BatchNumber) -> Progress { @saved.value.progress(number) }
@@ -128,6 +131,13 @@ fn finish_change() {
   // Whatever the player was holding may now be inside another doll.
   hand.let_go()
   save(progress_now())
+}
+
+pub fn start_afresh() {
+  wiped = copy @batch
+  @saved.change(it => it.start_afresh(wiped))
+  resume()
+  hand.announce_fresh_start()
 }
 
 // Returns the game as it was sent.
