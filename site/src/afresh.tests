@@ -7,8 +7,8 @@ import ./ledger { Ledger, Progress }
 import ./notebook { Notebook }
 import ./packing { Fit, Pair }
 import ./player {
-  Reading, advice, angle, listed_nests, open_batch, pack, pick, read_notebook, read_open_notebook,
-  score, start_afresh, try_in,
+  Reading, advice, angle, drag_over, listed_nests, open_batch, pack, pick, read_notebook,
+  read_open_notebook, score, start_afresh, try_entry, try_in,
 }
 
 with test_tabs
@@ -251,4 +251,125 @@ test "on a phone that was scrolled down to the slip, a fresh start brings the sh
   start_afresh(tab)
   wait(1s)
   expect is_in_sight(tab, css("main"), height: 500.0)
+}
+
+test "another tab on the batch starts afresh too, with its bench and Undo cleared" {
+  set_time_limit(180s)
+  (first, second) = (open_on_batch(2), open_on_batch(2))
+
+  // Its nests don't change, and the second time round its batch has been started afresh before.
+  for _ in 0..2 {
+    pack(second, "Juno", "Hana")
+    second.click("Unpack all")
+    try_in(second, "Ines", "Hana")
+    start_afresh(first)
+    expect second.count(css("#bench")) == 0 and second.is_disabled("Undo")
+    expect advice(second) == "Batch 2 has been started afresh."
+    expect read_notebook(second) == Reading { untried: 6, allows: 4 }
+    pack(second, "Katya", "Hana")
+    for tab in [first, second] {
+      expect read_notebook(tab).marked == ["Katya in Hana: Fits, packed now"]
+    }
+
+    second.click("Undo")
+  }
+}
+
+test "a tab on another batch keeps its bench and Undo, and brings back no mark when it saves" {
+  set_time_limit(180s)
+  (first, second) = (open_on_batch(2), open_on_batch(1))
+  pack(first, "Juno", "Hana")
+  pack(second, "Cleo", "Bruna")
+  try_in(second, "Bruna", "Agata")
+  start_afresh(first)
+  expect second.count(css("#bench")) == 1
+  second.click("Undo")
+  open_batch(second, 2)
+  for tab in [first, second] {
+    expect read_notebook(tab) == Reading { untried: 6, allows: 4 }
+  }
+}
+
+fn saved_ledger(tab: BrowserTab) -> Ledger { json.decode<Ledger>(saved_text(tab)) }
+
+fn sleep_through_a_fresh_start(tab: BrowserTab) {
+  var elsewhere = saved_ledger(tab)
+  elsewhere.start_afresh(Batch(2))
+  tab.store(:local, "odd-dolls", json.encode(elsewhere), is_heard: false)
+}
+
+type StaleMove = tap | drop | entry | close_up | turn | hint | undo | send | reopen
+
+test "a tab that slept through a fresh start brings back no mark, whatever it does next" {
+  set_time_limit(300s)
+  move = each(StaleMove.all)
+  tab = open_on_batch(2)
+  give_up_on_ines(tab)
+  pack(tab, "Juno", "Ines")
+  tab.click("Unpack all")
+  match move {
+    :close_up => try_in(tab, "Juno", "Ines")
+    :turn | :hint => try_in(tab, "Ines", "Hana")
+    :reopen => open_batch(tab, 1)
+    else => {}
+  }
+
+  sleep_through_a_fresh_start(tab)
+  match move {
+    :tap => try_in(tab, "Juno", "Ines")
+    :drop => {
+      drag_over(tab, 2, 1)
+      tab.pointer_up()
+    }
+    :entry => try_entry(tab, "Juno", "Ines")
+    :close_up => tab.click("Close her up")
+    :turn => for _ in 0..24 { tab.click("Turn right") }
+    :hint => tab.click("Hint")
+    :undo => tab.click("Undo")
+    :send => for button in ["Send off 4 nests", "Keep packing"] { tab.click(button) }
+    :reopen => open_batch(tab, 2)
+  }
+
+  expect tab.count(css("#bench")) == 0 and tab.is_disabled("Undo")
+  expect read_notebook(tab) == Reading { untried: 6, allows: 4 }
+  pack(tab, "Katya", "Hana")
+  tab.reload()
+  expect read_notebook(tab).marked == ["Katya in Hana: Fits, packed now"]
+}
+
+test "the question follows another tab's marks, and goes when they do" {
+  set_time_limit(180s)
+  (asker, other) = (open_on_batch(2), open_on_batch(2))
+  give_up_on_ines(asker)
+  for button in ["Notebook", "Start afresh"] { asker.click(button) }
+  pack(other, "Juno", "Hana")
+  expect_asked(asker, 2, "2 marks")
+  start_afresh(other)
+  expect asker.count(question) == 0 and asker.is_disabled("Start afresh")
+  give_up_on_ines(other)
+  expect asker.count(question) == 0 and asker.is_enabled("Start afresh")
+}
+
+test "a tab that slept wipes no more marks than it asked about, and loses no score" {
+  set_time_limit(180s)
+  is_asking = each(false, true)
+  tab = open_on_batch(2)
+  give_up_on_ines(tab)
+  tab.click("Notebook")
+  if is_asking { tab.click("Start afresh") }
+
+  var elsewhere = saved_ledger(tab)
+  edit progress = elsewhere.batches.get_or_insert(2, Progress {})
+  progress.notebook.dead_ends.push(Pair { inner: 3, outer: 1 })
+  progress.note_sent(3)
+  elsewhere.batches[7] = Progress { finds: [yana_in_sonya], best_sent: 5 }
+  tab.store(:local, "odd-dolls", json.encode(elsewhere), is_heard: false)
+  tab.click(if is_asking { "Yes, start afresh" } else { "Start afresh" })
+  expect_asked(tab, 2, "2 marks")
+  expect saved_ledger(tab) == elsewhere
+
+  tab.click("Yes, start afresh")
+  kept = saved_ledger(tab)
+  expect kept.progress(2) == Progress { fewest: 2, best_sent: 3, fresh_starts: 1 }
+  expect kept.progress(7) == elsewhere.progress(7)
 }

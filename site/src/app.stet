@@ -9,7 +9,7 @@ import ./stage { Stage }
 import ./workshop
 
 // Starting afresh can't be undone, so it always asks first.
-claim before workshop.start_afresh() { dialog.confirm returned true }
+claim before workshop.start_afresh(_) { dialog.confirm returned true }
 
 // On a phone, a batch is chosen from further down the page.
 task show_each_batch {

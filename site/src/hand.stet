@@ -91,11 +91,12 @@ fn try_out(fit: Fit, from_notebook: Bool = false) {
 }
 
 // Saving catches up with other tabs, which may clear the bench. She stays, unless her place is
-// taken.
+// taken or the batch has been started afresh.
 fn keeping_the_bench(save: fn(Fit)) {
   visit = @on_visit else return
   fit = visit.fitting.fit
   shown = workshop.packing.in_the_way(fit)
+  if workshop.missed_fresh_start() { return }
   save(fit)
   if workshop.packing.in_the_way(fit) == shown { @hand = :fitting(visit) }
 }

@@ -18,6 +18,9 @@ var history = History<List<Fit>>.new()
 // The fits that the target has from the player, and not from the search.
 var finds = @saved.value.progress(@batch.number).finds
 
+// Another tab's fresh start needn't change the nests or the finds, so it's told by this.
+var fresh_starts = @saved.value.progress(@batch.number).fresh_starts
+
 pub live packing = @play.packing
 pub live target = @play.target
 pub live is_at_target = @play.spare_nests() == 0
@@ -48,6 +51,7 @@ pub fn open(number: BatchNumber) {
 fn load() {
   @play = @saved.value.resume(@batch)
   @finds = progress(@batch.number).finds
+  @fresh_starts = progress(@batch.number).fresh_starts
 }
 
 fn resume() {
@@ -60,7 +64,11 @@ fn resume() {
 // it.
 fn follow_other_tab() {
   theirs = progress(@batch.number)
-  if theirs.fits != @packing.fits or not @finds.all(find => theirs.finds.has(find)) {
+  if theirs.fresh_starts != @fresh_starts {
+    is_fresh = theirs.fresh_starts > @fresh_starts
+    resume()
+    if is_fresh { hand.announce_fresh_start() }
+  } else if theirs.fits != @packing.fits or not @finds.all(find => theirs.finds.has(find)) {
     resume()
   } else if theirs.finds != @finds {
     load()
@@ -71,7 +79,15 @@ fn follow_other_tab() {
 
 // A tab that was frozen may have missed another's saves. So every change begins with this, or it
 // would be made to old nests, and saved over the other's finds and scores.
-fn catch_up() { @saved.read_again() }
+pub fn catch_up() { @saved.read_again() }
+
+// Catches up, and returns true if that started the batch afresh. Whatever was on the bench must
+// then be dropped, or it could bring back a mark that was wiped.
+pub fn missed_fresh_start() -> Bool {
+  seen = copy @fresh_starts
+  catch_up()
+  @fresh_starts != seen
+}
 
 // Marks a pair Fits, saves it as a find if it's new, and returns true if that lowered the target.
 pub fn count_fit(fit: Fit) -> Bool {
@@ -90,9 +106,11 @@ pub fn rule_out(pair: Pair) {
   if @play.mark_dead_end(pair) { save(progress_now()) }
 }
 
-// Returns false if she doesn't fit, or if it would undo a fit that the player hasn't been shown.
+// Returns false if she doesn't fit, if it would undo a fit that the player hasn't been shown, or if
+// the batch has been started afresh meanwhile.
 pub fn put(fit: Fit) -> Bool {
   shown = @packing.in_the_way(fit)
+  if missed_fresh_start() { return false }
 
   // The bench has counted it, but the saved finds may have been lost since.
   _ = count_fit(fit)
@@ -133,11 +151,15 @@ fn finish_change() {
   save(progress_now())
 }
 
-pub fn start_afresh() {
+// Returns false if the number of marks is no longer the one that the player agreed to lose.
+pub fn start_afresh(agreed_count: Int) -> Bool {
+  catch_up()
+  if mark_count() != agreed_count { return false }
   wiped = copy @batch
   @saved.change(it => it.start_afresh(wiped))
   resume()
   hand.announce_fresh_start()
+  true
 }
 
 // Returns the game as it was sent.
