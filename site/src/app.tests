@@ -17,6 +17,7 @@ test "the help lists the keys, and the choice of sound is remembered" {
   tab.click("How to play")
   expect tab.has_text(css("dialog"), "Turn her left")
   expect tab.has_text(css("dialog"), "Look in the notebook.")
+  expect tab.has_text(css("dialog"), "Press Start afresh")
   tab.press("escape")
   tab.click("Turn sound off")
   tab.reload()

@@ -39,6 +39,11 @@ pub view Help(on.close) {
           " even if they're in nests. Nobody moves until you close her up. "
           "She then brings all that she holds, and whoever was in that hollow comes out."
         </li>
+        <li>
+          <b>"Press Start afresh there to play a batch again."</b>
+          " It asks first, and then empties every doll and wipes the batch's marks. "
+          "That can't be undone, but your best score stays."
+        </li>
       </ol>
       <div>
         <p>
