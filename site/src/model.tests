@@ -2,7 +2,9 @@
 // the largest batch in two tabs, and compares what both of them show with plain lists of nests.
 import test_tabs { BrowserTab, css, open_tab }
 import ./batch { Batch }
-import ./player { Reading, listed_nests, open_batch, read_notebook, score, try_entry, try_in }
+import ./player {
+  Reading, listed_nests, open_batch, read_notebook, score, start_afresh, try_entry, try_in,
+}
 
 with test_tabs
 
@@ -19,6 +21,7 @@ type Move =
   | move(inner: Int, outer: Int)
   | give_up(inner: Int, outer: Int)
   | read_notebooks
+  | start_afresh
 
 // Each is a doll and then her holder.
 type Pairs = List<(Int, Int)>
@@ -133,6 +136,13 @@ fn play(moves: [Move]) {
         earlier.push(nests)
         nests = apart
       }
+      :start_afresh => {
+        start_afresh(tab)
+        nests = apart
+        earlier.clear()
+        fits.clear()
+        no_way.clear()
+      }
       :undo => {
         tab.click("Undo")
         nests = earlier.pop() else panic("there's nothing to undo")
@@ -173,5 +183,15 @@ test "so do their notebooks, and the moves that are made from them" {
     // She displaces a doll who holds another.
     :switch_tab, :move(11, 0), :give_up(10, 9), :move(9, 0), :undo, :undo, :read_notebooks,
     :unpack, :reload, :read_notebooks,
+  ])
+}
+
+test "so do two tabs that each start the batch afresh" {
+  set_time_limit(300s)
+  play([
+    :put(9, 5), :put(5, 2), :give_up(1, 0), :start_afresh, :read_notebooks,
+    // One wiped mark is made again, and Undo goes back no further than the fresh start.
+    :switch_tab, :put(9, 5), :undo, :give_up(11, 10), :reload, :read_notebooks,
+    :start_afresh, :switch_tab, :move(10, 1), :read_notebooks,
   ])
 }
