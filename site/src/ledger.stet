@@ -81,6 +81,7 @@ pub fn Ledger.resume(self, batch: Batch) -> Game {
 
   // Nests that keep the rules come back exactly as they were saved.
   claim if is_legal(saved.fits, dolls) { result.packing.fits == saved.fits }
+  claim every fit in result.packing.fits { saved.fits.has(fit) }
 
   // The target counts all that the search finds, and all that the player has found.
   claim every fit in find_fits(dolls) { result.target.known.has(fit) }
@@ -124,14 +125,19 @@ pub fn Ledger.start_afresh(edit self, batch: Batch) {
   spec before = (old self).progress(batch.number)
 
   // It's loaded with every doll alone and every entry Untried, and other tabs can tell why.
-  claim @resume(batch).packing.fits.is_empty()
-  claim every pair: Pair { @resume(batch).mark(pair) == :untried }
+  claim if @resume(batch) returns game { game.packing.fits.is_empty() }
+  claim if @resume(batch) returns game {
+    every pair: Pair { game.mark(pair) == :untried }
+  }
+
   claim @progress(batch.number).fresh_starts == before.fresh_starts + 1
 
   // It loses no best score or star, and no pair that the target counted.
   claim @progress(batch.number).best_sent == before.best_sent
   claim @progress(batch.number).fewest == before.fewest
-  claim every fit in (old self).resume(batch).target.known { @resume(batch).target.known.has(fit) }
+  claim if @resume(batch) returns game {
+    every fit in (old self).resume(batch).target.known { game.target.known.has(fit) }
+  }
 
   // No other batch changes.
   claim every number: Int {
