@@ -16,6 +16,7 @@ It's a page of HTML and SVG, written in Stet. Stet's pages are experimental, and
 3. Mind who's left over. To take a doll out again, press her name on the packing slip.
 4. Look in the notebook to see who fits whom, and to try any pair without breaking up a nest.
 5. Send the batch off, to compare your nests with the fewest found.
+6. To play a batch again, press Start afresh in the notebook.
 
 **Hint** suggests one move, and **Show fewest** shows every placement behind the target. Nests and best scores are kept in the browser, and using help costs nothing. **Batches** opens the order book, which has the eight chosen batches and then every other that has been sent. A best score has a star while it matches the fewest found.
 
@@ -42,14 +43,15 @@ It's a page of HTML and SVG, written in Stet. Stet's pages are experimental, and
 | The target is the fewest nests under the fits that have been found. | No packing of the known pairs has fewer nests. Those pairs include all that the search finds, each saved find that really fits, each fit that the bench reports, and each pair that the player closes up, and no move loses one. So the player never has fewer nests than the target. A find changes no nest, and never raises the target. | The matching that picks the placements. Its answer is checked on every call, and it would panic sooner than give a wrong target. Tests run that check on every set of pairs among six dolls, and on random ones among twelve. How much the search finds is only tested too, and so are reporting each fit that the bench shows clear, and saving it. |
 | The notebook never misleads, whatever was saved. | Every Fits has a placement that has passed the fit test, and every packed pair is Fits. No pair that's known to fit reads No way found. | Drawing the entries, the counts of homes and the marks on the shelves. |
 | The notebook's number of nests is never below the fewest found, and never above your own. | Both, and that no packing of the pairs marked Fits has fewer. | Showing it. It comes from the same matching as the target, which is checked on every call. |
-| Marks are kept. | Packing, taking out and repacking lose no mark, and mark only what they're asked to pack. Loading brings back each saved mark that's true, makes each real find Fits, and marks nothing else but the packed pairs. | Marking a pair at the right moment, saving it, and sharing it between tabs without clearing Undo or the bench. |
+| Marks are kept. | Packing, taking out and repacking lose no mark, and mark only what they're asked to pack. Loading brings back each saved mark that's true, makes each real find Fits unless the batch has been started afresh, and marks nothing else but the packed pairs. | Marking a pair at the right moment, saving it, and sharing it between tabs without clearing Undo or the bench. |
 | One whole turn settles a pair. | The turn is whole just when all 360 angles lie between the furthest that she has gone each way. Given a pose that fits, she's then clear when she's let go. | Counting each gesture, handing the bench that pose, marking No way found, and bringing a Fits pair to the bench clear. |
 | Closing her up from the notebook moves only her and whoever was in that hollow. | She goes in just when she fits. She leaves her old hollow, whoever was in the new one comes out, and every other doll stays in the doll that she was in. | That trying changes no nest, naming who comes out, and that it's one step for Undo. |
+| A wiped mark stays gone, and starting afresh loses no best score and changes no other batch. | Whatever was saved, the batch then loads with every doll alone and every entry Untried. Later loads mark only what has been saved as packed or marked since. Its best score and star stay, the target keeps every pair, and every other batch's save is as it was. The page only starts afresh after a question is answered yes. The pairs that the question counts are just those that aren't Untried. | The button and the question's words, writing the save, clearing Undo and the bench, and that another tab follows and saves no old mark, even if it was asleep. |
 | Nests and best scores are kept. | Saved nests that keep the rules come back exactly, given the same dolls. Sending a batch again never makes its best score worse. The list for the order book has just the batches that were sent, once each and in order. | Writing to the browser's storage and reading it, saying when it can't be read, keeping two tabs in step, and showing the scores and stars on the receipt and in the order book. |
 | A batch's number always gives the same dolls. | Nothing. | Thirty batches are pinned corner by corner, among them the eight chosen ones. The rest come from the same code. |
 | A hint leads toward the target. | A hint is a move that the rules allow. | That there is one until the target is met, and that following them meets it. |
 
-The proofs stop at the files that have no vars or views, and say nothing about a call that panics. The handlers, the gestures and all that's drawn are only tested, in part by playing the largest batch in two tabs against plain lists. No test listens to the sounds.
+Apart from asking before a fresh start, the proofs stop at the files that have no vars or views. They say nothing about a call that panics. The handlers, the gestures and all that's drawn are only tested, in part by playing the largest batch in two tabs against plain lists. No test listens to the sounds.
 
 ## Choices that the brief left open
 
@@ -60,14 +62,14 @@ The proofs stop at the files that have no vars or views, and say nothing about a
 - Each move of the ring counts as the short way round. A fast drag tries only the angles that it lands on, so after a whole turn she drops into her known fit when she's let go. It can jump over a fit that the search missed too, and that pair reads No way found until she clears.
 - Untried isn't a mark, so the shelves show nothing for it. A saved No way found for a pair that's known to fit reads Untried.
 - Starting afresh keeps the player's finds in the target, so the fewest found and the order book's star stay as they were. Such a pair is Untried again, and is like any that the search found: Show fewest and Hint know it, and it isn't news a second time.
-- If another tab changes the number of marks while Start afresh is asking, it asks again with the new number, or stops asking if there are none.
+- If another tab changes the number of marks while Start afresh is asking, it asks again with the new number, or stops asking if there are none. A tab that slept through a fresh start catches up at its next save, and drops the try that was on its bench.
 - Hint is off while the nests match the fewest found, on the bench too.
 - The first finger on a doll keeps her until it's lifted.
 - A batch can be sent at any time, and stays on the shelves to be improved. Its receipt shows it as it was sent.
 - The order book casts no batch to list it. It opens in about a fifth of a second with 500 batches sent, and in over two seconds with all 9999.
 - In batches 2 to 8, giving the largest hollow the largest doll that fits strands somebody. Later batches try to lay that trap, but only about a quarter manage it, and take about a second to cast.
-- Two tabs on one batch share its nests, finds, marks and best score, and a change to the nests in one clears the other's Undo. If two tabs save within a few milliseconds, even on different batches, one change may be lost. A reload opens the batch that was last opened in any tab. A tab that's still running the page from before the notebook drops the marks when it saves.
-- If the save can't be read, every batch starts afresh, and a notice says so until the next save. That save first copies the old text to the key `odd-dolls.unread` in the browser's storage. The page has no way to bring it back.
+- Two tabs on one batch share its nests, finds, marks and best score, and a change to the nests in one clears the other's Undo. If two tabs save within a few milliseconds, even on different batches, one change may be lost. A reload opens the batch that was last opened in any tab. A tab that's still running the page from before the notebook drops the marks when it saves. One from before Start afresh doesn't follow a fresh start, and when it saves it can bring wiped marks back.
+- If the save can't be read, every batch starts from nothing, and a notice says so until the next save. That save first copies the old text to the key `odd-dolls.unread` in the browser's storage. The page has no way to bring it back.
 
 ## The code
 
@@ -79,7 +81,7 @@ It's all in site/src.
 | Code that only proposes, for the rules to decide | search, depth_map, matching, hint, fitting, carry |
 | The batches | mold, foundry, catalog, batch |
 | State | workshop, hand, ledger, room, sheets, keys, sound |
-| Drawing | app, stage, bench, slip, prompt, figures, crate, and the dialogs chart, picker, solution, receipt and help. They use paper, artwork, shelves, pointer and vector |
+| Drawing | app, stage, bench, slip, prompt, figures, crate, and the dialogs chart, afresh, picker, solution, receipt and help. They use paper, artwork, shelves, pointer and vector |
 
 The foundry sizes its dolls with the search. So a better search would cast other dolls for the same numbers, and spoil saved nests, unless the foundry keeps the old one.
 
