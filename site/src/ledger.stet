@@ -113,10 +113,14 @@ pub fn Ledger.resume(self, batch: Batch) -> Game {
 
   claim every pair in result.notebook.dead_ends { saved.notebook.dead_ends.has(pair) }
 
-  progress = @progress(batch.number)
-  var game = Game(batch.dolls, find_fits(batch.dolls.value) + progress.finds)
-  game.repack(progress.fits)
-  game.recall(progress.marks())
+  @progress(batch.number).game(batch, find_fits(batch.dolls.value))
+}
+
+// The search is slow, so the caller passes what it found.
+fn Progress.game(self, batch: Batch, searched: [Fit]) -> Game {
+  var game = Game(batch.dolls, searched + @finds)
+  game.repack(@fits)
+  game.recall(@marks())
   game
 }
 
@@ -147,9 +151,9 @@ pub fn Ledger.start_afresh(edit self, batch: Batch) {
   claim @current == old @current
 
   // The target also counts a pair that was only saved as packed or marked, so that becomes a find.
-  searched = find_fits(batch.dolls.value)
-  finds = @resume(batch).target.known.filter(fit => not searched.has(fit))
   progress = @progress(batch.number)
+  searched = find_fits(batch.dolls.value)
+  finds = progress.game(batch, searched).target.known.filter(fit => not searched.has(fit))
   @batches[batch.number] = Progress {
     ..progress,
     fits: [],
