@@ -68,7 +68,7 @@ Apart from asking before a fresh start, the proofs stop at the files that have n
 - A batch can be sent at any time, and stays on the shelves to be improved. Its receipt shows it as it was sent.
 - The order book casts no batch to list it. It opens in about a fifth of a second with 500 batches sent, and in over two seconds with all 9999.
 - In batches 2 to 8, giving the largest hollow the largest doll that fits strands somebody. Later batches try to lay that trap, but only about a quarter manage it, and take about a second to cast.
-- Two tabs on one batch share its nests, finds, marks and best score, and a change to the nests in one clears the other's Undo. If two tabs save within a few milliseconds, even on different batches, one change may be lost. A reload opens the batch that was last opened in any tab. A tab that's still running the page from before the notebook drops the marks when it saves. One from before Start afresh doesn't follow a fresh start, and when it saves it can bring wiped marks back.
+- Two tabs on one batch share its nests, finds, marks and best score, and a change to the nests in one clears the other's Undo. If two tabs save within a few milliseconds, even on different batches, one change may be lost. For a fresh start that's a few tenths of a second, since it searches the batch first. A reload opens the batch that was last opened in any tab. A tab that's still running the page from before the notebook drops the marks when it saves. One from before Start afresh doesn't follow a fresh start, and when it saves it can bring wiped marks back.
 - If the save can't be read, every batch starts from nothing, and a notice says so until the next save. That save first copies the old text to the key `odd-dolls.unread` in the browser's storage. The page has no way to bring it back.
 
 ## The code
