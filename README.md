@@ -33,25 +33,37 @@ It's a page of HTML and SVG, written in Stet. Stet's pages are experimental, and
 
 ## The rules, and what's proved
 
-| Rule | Proved | Only tested |
-|-|-|-|
-| Each doll directly holds at most one other, and belongs to exactly one nest. | No doll directly holds two or is held by two. Each is listed once, in exactly one nest, and each nest is listed from the outside in. The count of nests is the length of that list. | Drawing and naming the nests. |
-| A doll goes in only when her whole outline clears the inner wall. | Every packed doll has passed the fit test. She passes just when, turned and moved, all of her corners are inside the other's inner wall and none of her edges has a point in common with it. From a point that's called inside, no route leads away without meeting the wall. Turning keeps her size to one part in 65,536, before each corner is rounded to a tenth of a millimeter. | Shaping the two walls from a mold, that an angle is that many degrees, and that she's drawn where she was tried. |
-| A move that the rules allow is never refused. | The game lets a free doll into any empty hollow that she fits, if its doll comes earlier in the batch, which is in order of area. Any doll can be taken out, and nobody else moves. Repacking, which Undo uses, gives exactly the nests asked for if they keep the rules. The bench has an edge to mark in red just when she doesn't fit. | Measuring an area, and turning a tap, a drag or a key into the right move. |
-| Any pair that the target counts can be fitted by turning alone. | The target has a pose that fits for each of its pairs. Given that pose, she clears at its angle wherever she was slid. A turn that reaches the angle ends with her clear, and one that leaves her stuck has gone its whole way, so a full circle can't miss. Letting go within four degrees of it clears her. | Handing the bench that pose, and turning the buttons, keys, wheel and ring into degrees. |
-| The target always comes with placements that can be shown. | The target is stored as a set of placements, which keeps the first two rules. Each of them is a known fit, and every known fit has passed the fit test. | Drawing and describing them. |
-| The target is the fewest nests under the fits that have been found. | No packing of the known pairs has fewer nests. Those pairs include all that the search finds, each saved find that really fits, each fit that the bench reports, and each pair that the player closes up, and no move loses one. So the player never has fewer nests than the target. A find changes no nest, and never raises the target. | The matching that picks the placements. Its answer is checked on every call, and it would panic sooner than give a wrong target. Tests run that check on every set of pairs among six dolls, and on random ones among twelve. How much the search finds is only tested too, and so are reporting each fit that the bench shows clear, and saving it. |
-| The notebook never misleads, whatever was saved. | Every Fits has a placement that has passed the fit test, and every packed pair is Fits. No pair that's known to fit reads No way found. | Drawing the entries, the counts of homes and the marks on the shelves. |
-| The notebook's number of nests is never below the fewest found, and never above your own. | Both, and that no packing of the pairs marked Fits has fewer. | Showing it. It comes from the same matching as the target, which is checked on every call. |
-| Marks are kept. | Packing, taking out and repacking lose no mark, and mark only what they're asked to pack. Loading brings back each saved mark that's true, makes each real find Fits unless the batch has been started afresh, and marks nothing else but the packed pairs. | Marking a pair at the right moment, saving it, and sharing it between tabs without clearing Undo or the bench. |
-| One whole turn settles a pair. | The turn is whole just when all 360 angles lie between the furthest that she has gone each way. Given a pose that fits, she's then clear when she's let go. | Counting each gesture, handing the bench that pose, marking No way found, and bringing a Fits pair to the bench clear. |
-| Closing her up from the notebook moves only her and whoever was in that hollow. | She goes in just when she fits. She leaves her old hollow, whoever was in the new one comes out, and every other doll stays in the doll that she was in. | That trying changes no nest, naming who comes out, and that it's one step for Undo. |
-| A wiped mark stays gone, and starting afresh loses no best score and changes no other batch. | Whatever was saved, the batch then loads with every doll alone and every entry Untried. Later loads mark only what has been saved as packed or marked since. Its best score and star stay, the target keeps every pair, and every other batch's save is as it was. The page only starts afresh after a question is answered yes. The pairs that the question counts are just those that aren't Untried. | The button and the question's words, writing the save, clearing Undo and the bench, and that another tab follows and saves no old mark, even if it was asleep. |
-| Nests and best scores are kept. | Saved nests that keep the rules come back exactly, given the same dolls. Sending a batch again never makes its best score worse. The list for the order book has just the batches that were sent, once each and in order. | Writing to the browser's storage and reading it, saying when it can't be read, keeping two tabs in step, and showing the scores and stars on the receipt and in the order book. |
-| A batch's number always gives the same dolls. | Nothing. | Thirty batches are pinned corner by corner, among them the eight chosen ones. The rest come from the same code. |
-| A hint leads toward the target. | A hint is a move that the rules allow. | That there is one until the target is met, and that following them meets it. |
+A pair is *known* once the page's own search or the player has found a way to fit it. A *find* is a pair that the player found and the search missed. The *target* is the number that the page shows as Fewest found.
 
-Apart from asking before a fresh start, the proofs stop at the files that have no vars or views. They say nothing about a call that panics. The handlers, the gestures and all that's drawn are only tested, in part by playing the largest batch in two tabs against plain lists. No test listens to the sounds.
+The proofs cover the game's rules, and not the page around them. So for every rule below, these are only tested:
+
+- Turning a tap, a drag or a key into the right move, and giving the bench a pair's known placement.
+- All that's drawn or said, including that a doll is drawn where she was tried.
+- Saving and reading the save. That includes putting the right nests, marks, finds and best score in each save.
+- Keeping two tabs in step. If both save at almost the same moment, a change can be lost, even a best score.
+
+| Rule | Proved | Also only tested |
+|-|-|-|
+| Each doll directly holds at most one other, and belongs to exactly one nest. | All of it. The list of nests has each doll once, from the outside in, and the count of nests matches it. | |
+| A doll goes in only when her whole outline clears the inner wall. | Every packed doll has all of her corners inside that wall, and no edge touching it. Turning keeps her size, apart from rounding. | Shaping the walls from a mold, and that she turns by the stated degrees. |
+| A move that the rules allow is never refused. | A free doll can go in any empty, larger doll that she fits. Any doll can be taken out, and nobody else moves. Repacking, as Undo does, gives exactly the nests asked for, if they keep the rules. The bench finds an edge to mark in red just when she doesn't fit. | Measuring which doll is larger, and that Undo asks for the right nests. |
+| Any known pair can be fitted by turning alone. | She clears at her known angle, wherever she was slid. A turn by button, key or wheel that reaches that angle ends with her clear. Letting go within four degrees of it clears her. | |
+| The target always comes with placements that can be shown. | Its number is counted from a set of placements, which keep the first two rules. | |
+| The target is the fewest nests that the known pairs allow. | No packing of those pairs has fewer nests, so neither does yours. They include all that the search finds, each saved find that really fits, and each pair that's packed or marked Fits. No move loses one. A find changes no nest, and never raises the target. | How much the search finds. It misses some fits, so fewer nests may be possible. |
+| Fits is always true, and a known pair never reads No way found. | Both, whatever was saved, and that every packed pair reads Fits. A pair that reads No way found may still fit, in a way that nobody has found yet. | Counting each doll's homes. |
+| The notebook's number of nests is the fewest that your Fits allow. | That, and that it's never below the target or above your own count. | |
+| Marks are kept. | Packing, taking out and repacking lose no mark, and mark only the pairs that they're asked to pack. Loading brings back each saved mark, unless it breaks the rule about Fits and No way found. It also marks the packed pairs, and the finds of a batch that was never started afresh, but nothing else. | Marking a pair at the right moment, and that another tab's mark leaves Undo and the bench alone. |
+| One whole turn settles a pair. | A turn counts as whole just when it has covered all 360 degrees. A known pair is then clear when she's let go. | Marking any other pair No way found, and bringing a Fits pair to the bench clear. |
+| Closing her up from the notebook moves only her and whoever was in that hollow. | She goes in just when she fits. She leaves her old hollow, whoever was in the new one comes out, and every other doll stays in the doll that she was in. | That trying changes no nest, and that closing her up is one step for Undo. |
+| Starting afresh asks first, and loses no best score and changes no other batch. | The page starts afresh only after a yes. The batch's best score, its star and its known pairs stay, and every other batch's save is as it was. | That the question names the right batch and number of marks. |
+| A wiped mark stays gone until you make it again. | Straight after a fresh start, the batch loads with every doll alone and every entry Untried, whatever was saved before. | That no later save brings a mark back, even from a tab that slept, and clearing Undo and the bench. |
+| Nests and best scores are kept. | Saved nests that keep the rules come back exactly, given the same dolls. Sending a batch keeps the better of its old and new scores. The order book's list of other batches has just those that were sent, once each and in order. | Which scores get a star, and saying when the save can't be read. |
+| A batch's number always gives the same dolls. | Nothing. | Thirty batches are checked corner by corner, among them the eight chosen ones. |
+| A hint leads toward the target. | A hint on the shelves is a move that the rules allow. | That there is one until the target is met, that following them meets it, and Hint on the bench. |
+
+The proofs say nothing about a call that panics. That matters for the target and the notebook's number. The code that picks their placements isn't proved to pick the best, so its answer is checked on every call, and it panics sooner than give a wrong number. Tests run that check on every set of pairs among six dolls, and on random ones among twelve.
+
+Other tests play the largest batch in two tabs, and compare the page with plain lists of nests and marks. No test listens to the sounds.
 
 ## Choices that the brief left open
 
