@@ -26,3 +26,40 @@ README.md names each of these gaps, and I saw each of them happen.
 - Choosing the batch that a tab is already on doesn't count as opening it. With one tab on batch 2, open batch 3 in another, choose batch 2 in the first, and reload. It shows batch 3.
 - At 932 by 430, the last line of "Edda will come out if you close Hana up" is half cut off by the bottom of the window.
 - Queenie's outline in batch 9245, and Katya's in 4358, touch or cross themselves at the waist, by under half a millimeter. That's too small to see.
+
+## 2027-01-08, at 73d03bb: two bugs found
+
+I looked where the review above didn't. I used only Chromium, and its phones were emulated.
+
+### Bugs, worst first
+
+**1. Opening a cast batch wipes out whatever another tab saves meanwhile, even a fresh start or a best score.**
+
+- **Input.** Open two windows. In the first, close Juno up in Ines in batch 2, and press Start afresh, so that the question is showing. In the second, open batch 10, from the order book or by Next batch. While it's being cast, agree in the first.
+- **The right answer.** Batch 2 has 4 nests and no marks, and stays so. The ticket says that a wiped mark stays gone. README.md allows a lost change only between saves that are a few milliseconds apart, or while a fresh start is being worked out, and here the tab that does the harm is only opening another batch.
+- **What it did.** It said "Batch 2 has been started afresh", and showed 4 nests. A moment later Ines held Juno again, and the mark was back in the save, with no notice. If the first window presses Send off instead, it shows the receipt, and the score isn't kept.
+- **How quick you must be.** The danger lasts as long as the batch takes to open, which was about half a second here. I timed it by script. A score sent 0.4 seconds after Open was lost, and one at 0.7 was kept. With the second window slowed four times, to stand for a slower computer, a score sent 2 seconds later was lost.
+
+**2. In a narrow window that's no more than 520 pixels high, the bench's words can't be read, including who will come out.** That's a small phone held upright, or half of a split screen.
+
+- **Input.** At 360 by 512, by touch, close Juno up in Hana in batch 2. Press Katya in Hana in the notebook, and then Turn right.
+- **The right answer.** "Katya clears Hana's wall all the way round! Juno will come out if you close Katya up." README.md says that the bench names her beforehand, and the notebook's ticket asks that it work on a phone. At 360 by 521 the advice and the warning are both in sight.
+- **What it did.** The words run down the left edge in a column about one word wide, and the longer ones lose their first letter. Of the warning, only "Juno will" is on the screen, and none of it is before she clears. Scrolling shows the rest in pale gold on cream, partly under the slip's buttons. Close her up runs off the right edge, but can be pressed. It's much the same at 375 by 500 and 412 by 430, and at 320 by 454 most of every word is off the screen.
+
+### For the owner to decide
+
+The five above still stand, since no code has changed. README.md doesn't name this one.
+
+- **A browser that's killed can undo a fresh start.** Send batch 2 with Juno in Ines, start afresh, and kill Chromium 20 seconds later. When it's opened again, Ines holds Juno. After 65 seconds the fresh start held. `stet doc PAGES.saving` says that any save from the last minute can go this way, though README.md says "saved at once".
+
+### What else I tried, and found sound
+
+- **A lower target in all 9999 batches,** through a native caller. I took each unknown pair that would lower the target by itself, and gave it a whole turn each way from upright. Only 817 and 4183 have one that clears, as the review above found. I didn't slide the dolls by hand, or try two new pairs together.
+- **Saves made by three earlier builds** (5a58675, ac3ff2b and 3b49334). Batch 817's nest and find came back and could be started afresh, and the scores and the star stayed.
+- **Twenty cast batches played to their targets by touch,** with hints, drags and the ring, at 390 by 664. Their targets and numbers of known pairs matched the native caller's.
+- **The question before a fresh start,** with Enter held down, and with Escape after another tab had made it ask again. Its Yes never lay under Start afresh, where a double tap would hit it, in five batches at 31 sizes of window.
+- **Site data blocked,** dark mode, forced colors, Ctrl+Z after the focused button has gone and on a Russian keyboard, and a drag let go outside the window.
+
+### Smaller things
+
+- With site data blocked, at 1280 by 800, the notice that changes couldn't be saved covers Close her up and the turning buttons until it's dismissed. The game then plays as usual.
