@@ -40,7 +40,7 @@ The proofs cover the game's rules, and not the page around them. So for every ru
 - Turning a tap, a drag or a key into the right move, and giving the bench a pair's known placement.
 - All that's drawn or said, including that a doll is drawn where she was tried.
 - Saving and reading the save. That includes putting the right nests, marks, finds and best score in each save.
-- Keeping two tabs in step. If both save at almost the same moment, a change can be lost, even a best score.
+- Keeping two tabs in step. That includes noticing that a busy tab has written over a save.
 
 | Rule | Proved | Also only tested |
 |-|-|-|
@@ -80,7 +80,8 @@ Other tests play the largest batch in two tabs, and compare the page with plain 
 - A batch can be sent at any time, and stays on the shelves to be improved. Its receipt shows it as it was sent.
 - The order book casts no batch to list it. It opens in about a fifth of a second with 500 batches sent, and in over two seconds with all 9999.
 - In batches 2 to 8, giving the largest hollow the largest doll that fits strands somebody. Later batches try to lay that trap, but only about a quarter manage it, and take about a second to cast.
-- Two tabs on one batch share its nests, finds, marks and best score, and a change to the nests in one clears the other's Undo. If two tabs save within a few milliseconds, even on different batches, one change may be lost. For a fresh start that's a few tenths of a second, since it searches the batch first. A reload opens the batch that was last opened in any tab. A tab that's still running the page from before the notebook drops the marks when it saves. One from before Start afresh doesn't follow a fresh start, and when it saves it can bring wiped marks back.
+- Two tabs on one batch share its nests, finds, marks and best score, and a change to the nests in one clears the other's Undo. A reload opens the batch that was last opened in any tab. A tab that's still running the page from before the notebook drops the marks when it saves. One from before Start afresh doesn't follow a fresh start, and when it saves it can bring wiped marks back.
+- A busy tab keeps all that another saves meanwhile, and its own change too. Each save is also written in a journal, and any tab that finds it missing makes it again. The journal goes back an hour, so only a tab that was stuck for longer than that could lose one. If both tabs moved the same doll or filled the same hollow, the busy tab's doll gives way and keeps her mark. A fresh start wipes only the marks that its tab knew of, and any nest that needs one. Two saves within a few milliseconds of each other may still lose one, as when both move the same doll.
 - If the save can't be read, every batch starts from nothing, and a notice says so until the next save. That save first copies the old text to the key `odd-dolls.unread` in the browser's storage. The page has no way to bring it back.
 
 ## The code
@@ -92,7 +93,7 @@ It's all in site/src.
 | The rules, with their claims | geometry, doll, packing, target, notebook, game, visit, and proofs/ |
 | Code that only proposes, for the rules to decide | search, depth_map, matching, hint, fitting, carry |
 | The batches | mold, foundry, catalog, batch |
-| State | workshop, hand, ledger, room, sheets, keys, sound |
+| State | workshop, hand, ledger, saves, change, room, sheets, keys, sound |
 | Drawing | app, stage, bench, slip, prompt, figures, crate, and the dialogs chart, afresh, picker, solution, receipt and help. They use paper, artwork, shelves, pointer and vector |
 
 The foundry sizes its dolls with the search. So a better search would cast other dolls for the same numbers, and spoil saved nests, unless the foundry keeps the old one.

@@ -3,6 +3,7 @@ import ./bench { Bench }
 import ./hand
 import ./keys
 import ./prompt { Prompt }
+import ./saves
 import ./sheets { OpenSheet }
 import ./slip { Slip }
 import ./stage { Stage }
@@ -31,7 +32,7 @@ view Page() {
         <h1>"Dolls Inside " <em>"Odd"</em> " Dolls"</h1>
         <Score/>
       </header>
-      if workshop.is_save_unreadable {
+      if saves.is_unreadable {
         <p class="notice" role="alert">
           "Your saved progress couldn't be read, so every batch starts afresh."
         </p>

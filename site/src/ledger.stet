@@ -39,7 +39,15 @@ pub fn Progress.note_sent(edit self, nest_count: Int) {
   @best_sent = min(nest_count, @best_sent else nest_count)
 }
 
-pub data Ledger { current: BatchNumber = 1, batches: Map<Int, Progress> = Map() }
+// `entries` has the keys of the journal's entries that it holds, with when it took each in, and
+// `turn` is the latest one's.
+pub data Ledger {
+  current: BatchNumber = 1,
+  batches: Map<Int, Progress> = Map(),
+  entries: Map<Text, Moment> = Map(),
+  turn: Int = 0,
+}
+
 pub Ledger is Json
 
 pub fn Ledger.progress(self, number: BatchNumber) -> Progress {

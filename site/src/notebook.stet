@@ -32,3 +32,19 @@ pub spec fn Notebook.is_marked_with(self, before: Notebook, fit: Fit) -> Bool {
     and (every marked in before.fits { @fits.has(marked) })
     and every marked in @fits { before.fits.has(marked) or marked == fit }
 }
+
+// The marks that the other notebook doesn't have.
+pub fn Notebook.without(self, other: Notebook) -> Notebook {
+  claim every pair: Pair {
+    result.has_fit(pair) == (@has_fit(pair) and not other.has_fit(pair))
+  }
+
+  claim every pair: Pair {
+    result.dead_ends.has(pair) == (@dead_ends.has(pair) and not other.dead_ends.has(pair))
+  }
+
+  Notebook {
+    fits: @fits.filter(fit => not other.has_fit(fit.pair())),
+    dead_ends: @dead_ends.filter(pair => not other.dead_ends.has(pair)),
+  }
+}

@@ -1,7 +1,7 @@
 // A tab reads its own copy of the storage, which falls behind while it's busy. So here each tab is
 // in a browser of its own, and hears of the other's writes only when the test says so.
-import test_tabs { BrowserTab, TabStorageArea, css, open_blank_tab, open_tab }
-import ./player { listed_nests, open_batch, read_notebook, start_afresh, try_entry }
+import test_tabs { BrowserTab, TabStorageArea, css, open_blank_tab, open_tab, wait }
+import ./player { Reading, listed_nests, open_batch, read_notebook, score, start_afresh, try_entry }
 
 with test_tabs
 
@@ -111,4 +111,73 @@ test "whatever two tabs save before either hears of the other, both changes are 
   later = open_on(texts_of(tab), "later")
   expect later.is_visible("Batch 3 · 6 dolls") == moves.has(:open)
   for either in [tab, later] { expect_made(either, moves) }
+}
+
+// Another tab takes these steps, and has heard of nothing that this one does `meanwhile`.
+fn in_a_busy_tab(tab: BrowserTab, steps: fn(BrowserTab), meanwhile: fn()) {
+  before = texts_of(tab)
+  busy = open_on(before, "busy")
+  meanwhile()
+  steps(busy)
+  hear(tab, before, texts_of(busy))
+}
+
+test "a tab that's written over keeps its nests in order, and so its Undo and its bench" {
+  set_time_limit(120s)
+  tab = open_on_a_nest()
+  in_a_busy_tab(
+    tab,
+    busy => open_batch(busy, 3),
+    () => {
+      pack(tab, "Katya", "Hana")
+      for button in ["Take out Juno", "Undo"] { tab.click(button) }
+      try_entry(tab, "Ines", "Hana")
+    },
+  )
+
+  expect tab.count(css("#bench")) == 1 and score(tab) == ["2", "2"]
+  tab.click("Undo")
+  expect listed_nests(tab) == ["Hana", "Ines Juno", "Katya"]
+}
+
+test "a busy tab never brings out a doll whom it couldn't name, and keeps its mark" {
+  set_time_limit(120s)
+  tab = open_on_a_nest()
+  in_a_busy_tab(tab, busy => pack(busy, "Juno", "Hana"), () => pack(tab, "Katya", "Hana"))
+  expect listed_nests(tab) == ["Hana Katya", "Ines", "Juno"]
+  expect read_notebook(tab).marked.has("Juno in Hana: Fits")
+}
+
+test "a busy tab that packs a pair brings back no wiped mark" {
+  set_time_limit(120s)
+  tab = open_on_a_nest()
+  tab.click("Take out Juno")
+  in_a_busy_tab(tab, busy => pack(busy, "Juno", "Ines"), () => start_afresh(tab))
+  expect score(tab) == ["4", "2"] and read_notebook(tab) == Reading { untried: 6, allows: 4 }
+}
+
+test "the journal holds only the last hour's saves" {
+  set_time_limit(120s)
+  tab = open_on_a_nest()
+  var counts = List<Int>()
+  for _ in 0..3 {
+    wait(40m)
+    for button in ["Take out Juno", "Undo"] { tab.click(button) }
+    counts.push(texts_of(tab).count((place, _) => place.1.starts_with(prefix)))
+    expect json.decode<Ledger>(tab.stored(:local, "odd-dolls") else "").entries.size
+      == counts.last()
+  }
+
+  expect counts == [6, 4, 4]
+}
+
+test "a damaged save isn't pieced together from the journal" {
+  set_time_limit(120s)
+  tab = open_on_a_nest()
+  tab.store(:local, "odd-dolls", "dolls", is_heard: each(true, false))
+  tab.reload()
+  open_batch(tab, 3)
+  tab.reload()
+  open_batch(tab, 2)
+  expect read_notebook(tab) == Reading { untried: 6, allows: 4 }
 }

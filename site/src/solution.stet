@@ -18,10 +18,13 @@ expect describe(35) == "turned 35° right" and describe(270) == "turned 90° lef
 pub view Solution(on.close) {
   live best = workshop.target.packing
 
+  // Two tabs may each have found a pair, in different poses.
+  live pair_count = Set.of(workshop.target.known.map(fit => fit.pair())).size
+
   <Paper aria-labelledby="solution-title" on.close={on.close()}>
     <h2 id="solution-title">"The fewest found: {@best.nest_count().with_noun("nest", "nests")}"</h2>
     <p>
-      "No choice among the {workshop.target.known.size} pairs that are known to fit does better. "
+      "No choice among the {@pair_count} pairs that are known to fit does better. "
       "If you find another pair, it will count too."
     </p>
     <Crate batch={workshop.batch} packing={@best} mood={:calm}/>

@@ -1,33 +1,28 @@
 // The batch that's being packed, and every change that's made to it.
-import storage
 import extra/undo { History }
 import ./batch { Batch, BatchNumber }
 import ./game { Game }
 import ./hand
 import ./hint { Hint, hint_for }
-import ./ledger { Ledger, Progress }
+import ./ledger { Progress }
 import ./notebook { Mark }
 import ./packing { Fit, Pair }
+import ./saves
 
-live saved = storage.slot("odd-dolls", Ledger {}, on.outside_change: follow_other_tab())
-
-pub var batch = Batch(@saved.value.current)
-var play = @saved.value.resume(@batch)
+pub var batch = Batch(saves.ledger.current)
+var play = saves.ledger.resume(@batch)
 var history = History<List<Fit>>.new()
 
 // The fits that the target has from the player, and not from the search.
-var finds = @saved.value.progress(@batch.number).finds
+var finds = saves.ledger.progress(@batch.number).finds
 
 // Another tab's fresh start needn't change the nests or the finds, so it's told by this.
-var fresh_starts = @saved.value.progress(@batch.number).fresh_starts
+var fresh_starts = saves.ledger.progress(@batch.number).fresh_starts
 
 pub live packing = @play.packing
 pub live target = @play.target
 pub live is_at_target = @play.spare_nests() == 0
 pub live can_undo = @history.can_undo()
-
-// This lasts until the next save, which first copies the old text to "odd-dolls.unread".
-pub live is_save_unreadable = @saved.is_unreadable
 
 pub fn next_hint() -> Hint? { hint_for(@play) }
 
@@ -38,18 +33,18 @@ pub fn mark_count() -> Int { @play.marked_pairs().size }
 
 pub fn nests_allowed() -> Int { @play.notebook_target().nest_count() }
 
-pub fn progress(number: BatchNumber) -> Progress { @saved.value.progress(number) }
+pub fn progress(number: BatchNumber) -> Progress { saves.ledger.progress(number) }
 
-pub fn sent_from(first: BatchNumber) -> List<BatchNumber> { @saved.value.sent_from(first) }
+pub fn sent_from(first: BatchNumber) -> List<BatchNumber> { saves.ledger.sent_from(first) }
 
 pub fn open(number: BatchNumber) {
+  saves.note_opened(number)
   @batch = Batch(number)
   resume()
-  @saved.change(it => it.current = number)
 }
 
 fn load() {
-  @play = @saved.value.resume(@batch)
+  @play = saves.ledger.resume(@batch)
   @finds = progress(@batch.number).finds
   @fresh_starts = progress(@batch.number).fresh_starts
 }
@@ -62,7 +57,7 @@ fn resume() {
 
 // A new find or mark leaves Undo and the bench alone. A lost find can't, since either may rely on
 // it.
-fn follow_other_tab() {
+pub fn follow_other_tab() {
   theirs = progress(@batch.number)
   if theirs.fresh_starts != @fresh_starts {
     is_fresh = theirs.fresh_starts > @fresh_starts
@@ -79,7 +74,7 @@ fn follow_other_tab() {
 
 // A tab that was frozen may have missed another's saves. So every change begins with this, or it
 // would be made to old nests, and saved over the other's finds and scores.
-pub fn catch_up() { @saved.read_again() }
+pub fn catch_up() { saves.catch_up() }
 
 // Catches up, and returns true if that started the batch afresh. Whatever was on the bench must
 // then be dropped, or it could bring back a mark that was wiped.
@@ -156,7 +151,7 @@ pub fn start_afresh(agreed_count: Int) -> Bool {
   catch_up()
   if mark_count() != agreed_count { return false }
   wiped = copy @batch
-  @saved.change(it => it.start_afresh(wiped))
+  saves.change(wiped.number, it => it.start_afresh(wiped))
   resume()
   hand.announce_fresh_start()
   true
@@ -183,5 +178,5 @@ fn progress_now() -> Progress {
 
 fn save(take updated: Progress) {
   number = @batch.number
-  @saved.change(it => it.batches[number] = copy updated)
+  saves.change(number, it => it.batches[number] = copy updated)
 }

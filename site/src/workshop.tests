@@ -1,6 +1,7 @@
 import json
 import test_tabs { css, open_tab }
 import ./doll { Pose }
+import ./ledger { Ledger }
 import ./player { advice, listed_nests, open_batch, pack, pick, score, try_in, turn_until_clear }
 import ./samples { upright }
 

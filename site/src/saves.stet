@@ -1,0 +1,118 @@
+// Keeps the ledger in the browser.
+//
+// A tab that's busy doesn't hear of other tabs' saves, so its next save writes over them. Each save
+// is therefore also an entry in a journal, under a key that no other tab writes. The ledger lists
+// the entries that it holds, and a tab that sees any other makes that change again.
+import json { Json }
+import page
+import storage
+import ./batch { BatchNumber }
+import ./change { Change }
+import ./ledger { Ledger }
+import ./workshop
+
+const prefix = "odd-dolls/"
+const journal_area = page.StorageArea.local
+
+// An entry is kept for this long after the ledger has taken it in.
+const entry_life = 1h
+
+type Deed = opened(BatchNumber) | changed(number: BatchNumber, change: Change)
+Deed is Json
+
+// An entry's `turn` is later than that of every save that its tab had heard of.
+data Entry { turn: Int, deed: Deed }
+Entry is Json { is_saved = true }
+
+live slot = storage.slot("odd-dolls", Ledger {}, on.outside_change: hear_of_ledger())
+live journal = storage.watch(prefix, on.outside_change: catch_up())
+
+pub live ledger = @slot.value
+
+// This lasts until the next save, which first copies the old text to "odd-dolls.unread".
+pub live is_unreadable = @slot.is_unreadable
+
+var outdated = outdated_keys()
+
+task catch_up_on_opening { catch_up() }
+
+fn entry_keys() -> List<Text> {
+  Storage.keys(journal_area).filter(key => key.starts_with(prefix))
+}
+
+// A ledger that lists no entry is damaged, cleared or from an older page. It has taken the place of
+// the one that the journal was about.
+fn outdated_keys() -> List<Text> {
+  if @ledger.entries.is_empty() { entry_keys() } else { [] }
+}
+
+fn hear_of_ledger() {
+  @outdated = outdated_keys()
+  _ = mend()
+  workshop.follow_other_tab()
+}
+
+pub fn catch_up() {
+  @slot.read_again()
+  if mend() { workshop.follow_other_tab() }
+}
+
+// Makes the changes that the ledger lacks, and returns true if there were any.
+fn mend() -> Bool {
+  missing = entry_keys()
+    .filter(key => not @ledger.entries.has(key) and not @outdated.has(key))
+    .filter_map(key => (key, try json.try_decode<Entry>(try Storage.get(journal_area, key))))
+    .sorted_by(((_, entry)) => entry.turn)
+
+  if missing.is_empty() { return false }
+  now = Clock.now()
+  @slot.change(it => {
+    for (key, entry) in missing {
+      if it.entries.has(key) { continue }
+      match entry.deed {
+        :opened(number) => it.current = number
+        :changed(number, made) => it.batches[number] = made.made_on(it.progress(number))
+      }
+
+      it.entries[key] = now
+      it.turn = max(it.turn, entry.turn)
+    }
+  })
+
+  true
+}
+
+pub fn note_opened(number: BatchNumber) {
+  record(it => {
+    it.current = number
+    :opened(number)
+  })
+}
+
+// The closure may change only this batch.
+pub fn change(number: BatchNumber, make_change: pure fn(edit Ledger)) {
+  record(it => {
+    before = copy it.progress(number)
+    make_change(edit it)
+    :changed(number, Change.between(before, it.progress(number)))
+  })
+}
+
+fn record(make_change: pure fn(edit Ledger) -> Deed) {
+  catch_up()
+  (key, now) = ("{prefix}{page.uuid()}", Clock.now())
+  for old_key in entry_keys() {
+    is_needed = @ledger.entries.get(old_key) is some(taken) and now - taken < entry_life
+    if not is_needed { _ = Storage.set(journal_area, old_key, none) }
+  }
+
+  entry = @slot.change(it => {
+    it.entries.retain((_, taken) => now - taken < entry_life)
+    it.entries[key] = now
+    it.turn += 1
+    Entry { turn: it.turn, deed: make_change(edit it) }
+  })
+
+  // If there's no room for this, the ledger has the change all the same, or the slot says so.
+  _ = Storage.set(journal_area, key, json.encode(entry))
+}
