@@ -58,6 +58,7 @@ The proofs cover the game's rules, and not the page around them. So for every ru
 | Starting afresh asks first, and loses no best score and changes no other batch. | The page starts afresh only after a yes. The batch's best score, its star and its known pairs stay, and every other batch's save is as it was. | That the question names the right batch and number of marks. |
 | A wiped mark stays gone until you make it again. | Straight after a fresh start, the batch loads with every doll alone and every entry Untried, whatever was saved before. | That no later save brings a mark back, even from a tab that slept, and clearing Undo and the bench. |
 | Nests and best scores are kept. | Saved nests that keep the rules come back exactly, given the same dolls. Sending a batch keeps the better of its old and new scores. The order book's list of other batches has just those that were sent, once each and in order. | Which scores get a star, and saying when the save can't be read. |
+| No tab loses another's best score, nests, marks or finds, or brings back what was wiped. | How one save is joined with another that its tab hadn't heard of. The better score, and both tabs' finds and new marks, are kept. So are both tabs' new nests, unless they want the same doll or hollow, or need a wiped mark. No mark that either tab wiped, and no nest that either took apart, comes back. | That the page joins them when it should, in the right order, and that the busy tab's doll is the one who gives way. |
 | A batch's number always gives the same dolls. | Nothing. | Thirty batches are checked corner by corner, among them the eight chosen ones. |
 | A hint leads toward the target. | A hint on the shelves is a move that the rules allow. | That there is one until the target is met, that following them meets it, and Hint on the bench. |
 

@@ -83,3 +83,61 @@ spec fn reads_fits(progress: Progress, pair: Pair) -> Bool {
     or (any fit in progress.fits { fit.pair() == pair })
     or (progress.fresh_starts == 0 and any fit in progress.finds { fit.pair() == pair })
 }
+
+// One tab turned `before` into `ours`, and hadn't heard that the save had become `theirs`.
+pub proof fn neither_tab_loses(before: Progress, ours: Progress, theirs: Progress) {
+  spec merged = Change.between(before, ours).made_on(theirs)
+  spec is_wiping = ours.fresh_starts > before.fresh_starts
+
+  // The better score stays, and so do both tabs' finds and fresh starts.
+  claim if theirs.best_sent is some(sent) { merged.best_sent is some(best) and best <= sent }
+  claim if ours.best_sent is some(sent) { merged.best_sent is some(best) and best <= sent }
+  claim merged.best_sent == ours.best_sent or merged.best_sent == theirs.best_sent
+  claim every fit in theirs.finds { merged.finds.has(fit) }
+  claim every fit in ours.finds { before.finds.has(fit) or merged.finds.has(fit) }
+  claim merged.fresh_starts >= theirs.fresh_starts and merged.fresh_starts >= ours.fresh_starts
+
+  // It has our new marks, and all of theirs but those that we saw and wiped. It has no others, so
+  // none that they wiped comes back.
+  claim every pair: Pair {
+    merged.notebook.has_fit(pair)
+      == if reads_fits(before, pair) {
+        reads_fits(theirs, pair) and not is_wiping
+      } else {
+        reads_fits(theirs, pair) or reads_fits(ours, pair)
+      }
+  }
+
+  claim every pair: Pair {
+    merged.notebook.dead_ends.has(pair)
+      == if before.notebook.dead_ends.has(pair) {
+        theirs.notebook.dead_ends.has(pair) and not is_wiping
+      } else {
+        theirs.notebook.dead_ends.has(pair) or ours.notebook.dead_ends.has(pair)
+      }
+  }
+
+  // A nest that we made stays unless its mark was wiped. So does one of theirs, unless we took it
+  // apart, or wanted the same doll or hollow.
+  claim every fit in ours.fits {
+    before.fits.has(fit) or not merged.notebook.has_fit(fit.pair()) or merged.fits.has(fit)
+  }
+
+  claim every fit in theirs.fits {
+    merged.fits.has(fit)
+      or not merged.notebook.has_fit(fit.pair())
+      or (before.fits.has(fit) and not ours.fits.has(fit))
+      or any made in ours.fits { made.rivals(fit) and not before.fits.has(made) }
+  }
+
+  // No doll whom either tab took out goes back in, and none is packed without her mark.
+  claim every fit in merged.fits {
+    if before.fits.has(fit) {
+      theirs.fits.has(fit) and ours.fits.has(fit)
+    } else {
+      theirs.fits.has(fit) or ours.fits.has(fit)
+    }
+  }
+
+  claim every fit in merged.fits { merged.notebook.has_fit(fit.pair()) }
+}
