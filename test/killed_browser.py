@@ -51,7 +51,20 @@ def an_old_save(browser):
     start_afresh_and_kill(browser, window)
 
 
-for case in a_score_and_a_fresh_start, an_old_save:
+def saves_that_a_busy_tab_hadnt_heard_of(browser):
+    first, second = Window(browser), Window(browser)
+    busy = second.begin("for (const end = Date.now() + 3000; Date.now() < end;); press('Send off 3 nests')")
+    first.open_batch(2)
+    first.pack("Juno", "Ines")
+    first.press("Send off 3 nests")
+    first.close()
+    busy()
+    window = kill_and_open(browser)
+    window.expect_nests("Hana", "Ines holding Juno", "Katya")
+    window.expect_sent({1: 3, 2: 3})
+
+
+for case in a_score_and_a_fresh_start, an_old_save, saves_that_a_busy_tab_hadnt_heard_of:
     print(case.__name__, flush=True)
     with Browser() as browser:
         case(browser)

@@ -181,3 +181,43 @@ test "a damaged save isn't pieced together from the journal" {
   open_batch(tab, 2)
   expect read_notebook(tab) == Reading { untried: 6, allows: 4 }
 }
+
+// The disk has only the `written` texts. The area :unsent is put back a moment after the page
+// opens.
+fn open_after_a_kill(tab: BrowserTab, written: Texts) -> BrowserTab {
+  var restored = copy written
+  for place, text in texts_of(tab) {
+    if place.0 == :unsent { restored[place] = text }
+  }
+
+  wait(2s)
+  reopened = open_on(written, "reopened")
+  hear(reopened, written, restored)
+  wait(1s)
+  reopened
+}
+
+test "whatever was saved comes back after a kill, however little of it was on the disk" {
+  set_time_limit(300s)
+  move = each(Move.all)
+  tab = open_on_a_nest()
+  var written = texts_of(tab)
+  if each(true, false) { written.retain((place, _) => place.1 == "odd-dolls-muted") }
+  make(tab, move)
+  reopened = open_after_a_kill(tab, written)
+  expect reopened.texts(css(".eyebrow")) == tab.texts(css(".eyebrow"))
+  expect_made(reopened, [move])
+}
+
+test "what's saved in place of a damaged save comes back too, and ends the notice" {
+  set_time_limit(120s)
+  var written = Texts()
+  written[(:local, "odd-dolls")] = "dolls"
+  tab = open_on(written, "tab")
+  expect tab.count(css(".notice")) == 1
+  tab.click("Send off 3 nests")
+  reopened = open_after_a_kill(tab, written)
+  reopened.click("Batches")
+  expect reopened.texts(css(".order:nth-child(1) small")) == ["3 dolls, sent in 3"]
+  expect reopened.count(css(".notice")) == 0
+}
