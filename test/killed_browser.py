@@ -4,6 +4,9 @@ import time
 
 from chromium import Browser, Window
 
+# Chromium writes to disk within this many seconds of the first save, and then waits about a minute.
+FIRST_WRITE = 7
+
 # This is as the last version without a journal saved it, so it mustn't be brought up to date.
 OLD_SAVE = (
     '{"current":2,"batches":[[2,{"fits":[{"inner":2,"outer":1,"pose":{"x":60,"y":4,"angle":100}}],'
@@ -45,7 +48,7 @@ def a_score_and_a_fresh_start(browser):
 def an_old_save(browser):
     window = Window(browser, "icon.svg")
     window.run(f"localStorage.setItem('odd-dolls', {OLD_SAVE!r})")
-    time.sleep(7)
+    time.sleep(FIRST_WRITE)
     window.visit()
     expect_nest_and_score(window)
     start_afresh_and_kill(browser, window)
@@ -53,8 +56,9 @@ def an_old_save(browser):
 
 def saves_that_a_busy_tab_hadnt_heard_of(browser):
     first, second = Window(browser), Window(browser)
-    busy = second.begin("for (const end = Date.now() + 3000; Date.now() < end;); press('Send off 3 nests')")
     first.open_batch(2)
+    time.sleep(FIRST_WRITE)
+    busy = second.begin("for (const end = Date.now() + 2000; Date.now() < end;); press('Send off 3 nests')")
     first.pack("Juno", "Ines")
     first.press("Send off 3 nests")
     first.close()

@@ -3,6 +3,9 @@
 // A tab that's busy doesn't hear of other tabs' saves, so its next save writes over them. Each save
 // is therefore also an entry in a journal, under a key that no other tab writes. The ledger lists
 // the entries that it holds, and a tab that sees any other makes that change again.
+//
+// A browser that's killed can lose the ledger's latest saves too. The journal is in the area
+// :unsent, which Stet copies to the disk at each write, and puts back just after the page opens.
 import json { Json }
 import page
 import storage
@@ -12,7 +15,6 @@ import ./ledger { Ledger }
 import ./workshop
 
 const prefix = "odd-dolls/"
-const journal_area = page.StorageArea.local
 
 // An entry is kept for this long after the ledger has taken it in.
 const entry_life = 1h
@@ -21,24 +23,23 @@ type Deed = opened(BatchNumber) | changed(number: BatchNumber, change: Change)
 Deed is Json
 
 // An entry's `turn` is later than that of every save that its tab had heard of.
-data Entry { turn: Int, deed: Deed }
+data Entry { turn: Int, saved_at: Moment, deed: Deed }
 Entry is Json { is_saved = true }
 
 live slot = storage.slot("odd-dolls", Ledger {}, on.outside_change: hear_of_ledger())
-live journal = storage.watch(prefix, on.outside_change: catch_up())
+live journal = storage.watch(prefix, on.outside_change: hear_of_entries())
 
 pub live ledger = @slot.value
 
 // This lasts until the next save, which first copies the old text to "odd-dolls.unread".
 pub live is_unreadable = @slot.is_unreadable
 
+var started_at = Clock.now()
 var outdated = outdated_keys()
 
 task catch_up_on_opening { catch_up() }
 
-fn entry_keys() -> List<Text> {
-  Storage.keys(journal_area).filter(key => key.starts_with(prefix))
-}
+fn entry_keys() -> List<Text> { Storage.keys(:unsent).filter(key => key.starts_with(prefix)) }
 
 // A ledger that lists no entry is damaged, cleared or from an older page. It has taken the place of
 // the one that the journal was about.
@@ -57,13 +58,34 @@ pub fn catch_up() {
   if mend() { workshop.follow_other_tab() }
 }
 
+action hear_of_entries() {
+  restart if running
+
+  // If the last tab to write was busy, the copy on the disk lacks these. Any write renews it.
+  _ = Storage.set(:unsent, "odd-dolls.heard", "")
+
+  // After a kill, another tab may be putting the entries back one by one, in any order.
+  turns = missing_entries().map(((_, entry)) => entry.turn)
+  if turns.any(turn => turn - 1 > @ledger.turn and not turns.has(turn - 1)) { await sleep(200ms) }
+
+  // The page may have opened on the wrong batch.
+  was_opening_lost =
+    missing_entries().any(((_, entry)) => entry.deed is :opened(_) and entry.saved_at < @started_at)
+
+  catch_up()
+  if was_opening_lost { workshop.open(@ledger.current) }
+}
+
+fn missing_entries() -> List<(Text, Entry)> {
+  entry_keys()
+    .filter(key => not @ledger.entries.has(key) and not @outdated.has(key))
+    .filter_map(key => (key, try json.try_decode<Entry>(try Storage.get(:unsent, key))))
+    .sorted_by(((_, entry)) => entry.turn)
+}
+
 // Makes the changes that the ledger lacks, and returns true if there were any.
 fn mend() -> Bool {
-  missing = entry_keys()
-    .filter(key => not @ledger.entries.has(key) and not @outdated.has(key))
-    .filter_map(key => (key, try json.try_decode<Entry>(try Storage.get(journal_area, key))))
-    .sorted_by(((_, entry)) => entry.turn)
-
+  missing = missing_entries()
   if missing.is_empty() { return false }
   now = Clock.now()
   @slot.change(it => {
@@ -103,16 +125,16 @@ fn record(make_change: pure fn(edit Ledger) -> Deed) {
   (key, now) = ("{prefix}{page.uuid()}", Clock.now())
   for old_key in entry_keys() {
     is_needed = @ledger.entries.get(old_key) is some(taken) and now - taken < entry_life
-    if not is_needed { _ = Storage.set(journal_area, old_key, none) }
+    if not is_needed { _ = Storage.set(:unsent, old_key, none) }
   }
 
   entry = @slot.change(it => {
     it.entries.retain((_, taken) => now - taken < entry_life)
     it.entries[key] = now
     it.turn += 1
-    Entry { turn: it.turn, deed: make_change(edit it) }
+    Entry { turn: it.turn, saved_at: now, deed: make_change(edit it) }
   })
 
   // If there's no room for this, the ledger has the change all the same, or the slot says so.
-  _ = Storage.set(journal_area, key, json.encode(entry))
+  _ = Storage.set(:unsent, key, json.encode(entry))
 }

@@ -31,8 +31,16 @@ fn hear(tab: BrowserTab, before: Texts, after: Texts) {
 
 fn open_on(texts: Texts, browser: Str) -> BrowserTab {
   tab = open_blank_tab(browser: browser)
-  hear(tab, Texts(), texts)
+  for (area, key), text in texts {
+    if area == :local { tab.store(area, key, text) }
+  }
+
+  // A test can write in :unsent only while the page is open.
   tab.visit("/")
+  for (area, key), text in texts {
+    if area == :unsent { tab.store(area, key, text, is_heard: false) }
+  }
+
   tab
 }
 
