@@ -2,7 +2,7 @@ import json
 import random
 import test_tabs { BrowserTab, css, open_tab, wait }
 import ./ledger { Ledger, Progress }
-import ./player { open_batch, score, try_in }
+import ./player { listed_nests, open_batch, pack, score, try_in }
 
 with test_tabs
 
@@ -130,4 +130,22 @@ test "the field for a number stays in sight and before the list, with hundreds l
 
   tab.press_in(css(".orders:not(.others) > :last-child"), "tab")
   expect tab.is_focused("Batch number")
+}
+
+test "choosing the batch that a tab is on counts as opening it, and leaves its nests and Undo alone" {
+  set_time_limit(120s)
+  first = open_tab("/")
+  open_batch(first, 2)
+  pack(first, "Juno", "Hana")
+  open_batch(open_tab("/"), 3)
+  if each(true, false) {
+    first.click("Batches")
+    first.click(css(".order:nth-child(2)"))
+  } else {
+    open_batch(first, 2)
+  }
+
+  expect listed_nests(first) == ["Hana Juno", "Ines", "Katya"] and first.is_enabled("Undo")
+  first.reload()
+  expect first.texts(css(".eyebrow")) == ["Batch 2 · 4 dolls"] and score(first)[0] == "3"
 }
