@@ -149,3 +149,28 @@ test "choosing the batch that a tab is on counts as opening it, and leaves its n
   first.reload()
   expect first.texts(css(".eyebrow")) == ["Batch 2 · 4 dolls"] and score(first)[0] == "3"
 }
+
+type Way = card | number | next_batch
+
+fn choose(tab: BrowserTab, way: Way, number: Int) {
+  match way {
+    :card => for target in ["Batches", css(".order:nth-child({number})")] { tab.click(target) }
+    :number => open_batch(tab, number)
+    :next_batch => {
+      open_batch(tab, number - 1)
+      for target in [css(".send"), "Next batch"] { tab.click(target) }
+    }
+  }
+}
+
+test "a reload shows the batch that was chosen last, in any way and whichever the tabs were on" {
+  set_time_limit(120s)
+  tabs = [open_tab("/"), open_tab("/")]
+  for tab in tabs { open_batch(tab, each(2, 3)) }
+  chosen = each(2, 3)
+  choose(tabs[0], each(Way.all), chosen)
+  for tab in tabs {
+    tab.reload()
+    expect tab.texts(css(".eyebrow"))[0].starts_with("Batch {chosen} ")
+  }
+}
