@@ -11,7 +11,7 @@ pub view Picker(on.close) {
   live others = workshop.sent_from(catalog.size + 1)
 
   fn open(chosen: BatchNumber) {
-    if chosen != workshop.batch.number { workshop.open(chosen) }
+    workshop.open(chosen)
     on.close()
   }
 

@@ -39,6 +39,7 @@ pub fn sent_from(first: BatchNumber) -> List<BatchNumber> { saves.ledger.sent_fr
 
 pub fn open(number: BatchNumber) {
   saves.note_opened(number)
+  if number == @batch.number { return }
   @batch = Batch(number)
   resume()
 }
