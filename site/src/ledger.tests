@@ -4,7 +4,8 @@ import ./player { pack, score }
 
 with test_tabs
 
-const notice = "Your saved progress couldn't be read, so every batch starts afresh."
+const notice =
+  "Your saved progress couldn't be read, so your packing, marks and best scores are gone."
 
 fn open_on(saved: Str?) -> BrowserTab {
   tab = open_blank_tab()
