@@ -53,3 +53,14 @@ test "the notice is in plain sight, and covers no doll" {
   expect box.x >= 0.0 and box.x + box.width <= F64(width)
   expect not tab.bounding_boxes(css(".nest")).any(nest => nest.overlaps(box))
 }
+
+test "the page says that the best scores are gone just when they are, and never calls that afresh" {
+  set_time_limit(120s)
+  tab = open_on(whole_save)
+  tab.store(:local, "odd-dolls", each(whole_save, "dolls"))
+  if each(true, false) { tab.reload() }
+  expect not tab.has_text(css("main"), "afresh")
+  says_gone = tab.has_text(css("main"), "best scores are gone")
+  tab.click("Batches")
+  expect says_gone == not tab.has_text(css("dialog"), "sent in 3")
+}
