@@ -84,7 +84,7 @@ Other tests play the largest batch in two tabs, and compare the page with plain 
 - Two tabs on one batch share its nests, finds, marks and best score, and a change to the nests in one clears the other's Undo. A reload opens the batch that was last opened in any tab. Choosing the batch that a tab is already on counts, and leaves its nests and Undo alone. A tab that's still running the page from before the notebook drops the marks when it saves. One from before Start afresh doesn't follow a fresh start, and when it saves it can bring wiped marks back.
 - A busy tab keeps all that another saves meanwhile, and its own change too. Each save is also written in a journal, and any tab that finds it missing makes it again. The journal goes back an hour, so only a tab that was stuck for longer than that could lose one. If both tabs moved the same doll or filled the same hollow, the busy tab's doll gives way and keeps her mark. A fresh start wipes only the marks that its tab knew of, and any nest that needs one. Two saves within a few milliseconds of each other may still lose one, as when both move the same doll.
 - If the browser is killed, all that was saved two seconds or more before comes back, a moment after the page opens, and the page goes to the batch that was last opened. What can still be lost is a save from those last two seconds, one that the storage had no room for, and a change to the sound from the last minute.
-- If the save can't be read, every batch starts from nothing, and a notice says so until the next save. That save first copies the old text to the key `odd-dolls.unread` in the browser's storage. The page has no way to bring it back.
+- If the save can't be read, the packing, marks and best scores are gone, and a notice says so until the next save. That save first copies the old text to the key `odd-dolls.unread` in the browser's storage. The page has no way to bring it back. A tab that was already open still has its progress, so it shows no notice, and its next save puts that back.
 
 ## The code
 

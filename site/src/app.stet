@@ -32,9 +32,9 @@ view Page() {
         <h1>"Dolls Inside " <em>"Odd"</em> " Dolls"</h1>
         <Score/>
       </header>
-      if saves.is_unreadable {
+      if saves.is_lost {
         <p class="notice" role="alert">
-          "Your saved progress couldn't be read, so every batch starts afresh."
+          "Your saved progress couldn't be read, so your packing, marks and best scores are gone."
         </p>
       }
       <div class="room">

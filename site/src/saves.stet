@@ -31,8 +31,9 @@ live journal = storage.watch(prefix, on.outside_change: hear_of_entries())
 
 pub live ledger = @slot.value
 
-// This lasts until the next save, which first copies the old text to "odd-dolls.unread".
-pub live is_unreadable = @slot.is_unreadable
+// This lasts until the next save, which first copies the old text to "odd-dolls.unread". A tab that
+// had read the ledger before it was damaged still has it all, and saves it again.
+pub live is_lost = @slot.is_unreadable and @slot.found is none
 
 var started_at = Clock.now()
 var outdated = outdated_keys()
