@@ -1,0 +1,70 @@
+// The words and the bench, in small windows.
+import test_tabs { BoundingBox, BrowserTab, css, open_tab, wait }
+import ./player { advice, open_batch, pack, score, try_entry }
+
+with test_tabs
+
+// The knob stands out this far beyond the felt, at whatever angle it is.
+fn ring_of(tab: BrowserTab) -> BoundingBox {
+  felt = tab.bounding_box(css("#bench .felt"))
+  rim = felt.width * 13.0 / 228.0
+  size = felt.width + 2.0 * rim
+  BoundingBox { x: felt.x - rim, y: felt.y - rim, width: size, height: size }
+}
+
+fn expect_in_sight(tab: BrowserTab, window: (Int, Int)) {
+  wait(1s)
+  words = tab.bounding_box(css("#advice"))
+
+  // That's at most five lines, which are wide enough for several words.
+  expect words.height <= 96.0 and words.width >= 120.0
+  expect not tab.overflows_horizontally(css("#advice"))
+
+  is_on_bench = tab.count(css("#bench")) == 1
+  dolls = if is_on_bench { ring_of(tab) } else { tab.bounding_box(css("#shelves")) }
+  expect dolls.height >= 200.0
+  buttons = css("main footer button")
+  boxes = if tab.count(buttons) > 0 { tab.bounding_boxes(buttons) } else { [] }
+  expect boxes.all(box => box.width >= 44.0 and box.height >= 44.0)
+  if is_on_bench { expect boxes.size == 4 }
+
+  parts = [words, dolls, tab.bounding_box(css(".score"))] + boxes
+  for i, box in parts {
+    expect box.x >= 0.0 and box.x + box.width <= F64(window.0)
+    expect box.y >= 0.0 and box.y + box.height <= F64(window.1)
+    expect not parts[..i].any(other => other.overlaps(box))
+  }
+}
+
+fn open_in(window: (Int, Int), batch: Int) -> BrowserTab {
+  tab = open_tab("/")
+  tab.resize(window.0, window.1)
+  open_batch(tab, batch)
+  tab
+}
+
+test "in a small window, the bench says in plain sight who will come out" {
+  set_time_limit(120s)
+  window = each((360, 512), (375, 500), (412, 430), (320, 454), (568, 320), (932, 430))
+  tab = open_in(window, 2)
+  pack(tab, "Juno", "Hana")
+  try_entry(tab, "Katya", "Hana")
+  for _ in 0..2 {
+    expect tab.texts(css("#advice small")) == ["Juno will come out if you close Katya up."]
+    expect_in_sight(tab, window)
+    tab.click("Turn right")
+  }
+}
+
+test "so it does when it has news too" {
+  set_time_limit(180s)
+  window = each((320, 454), (568, 320))
+  tab = open_in(window, 817)
+  pack(tab, "Ulla", "Olga")
+  try_entry(tab, "Rosa", "Olga")
+  expect advice(tab)
+    == "Nobody knew that Rosa fits in Olga! You've lowered the fewest found. "
+      + "Ulla will come out if you close Rosa up."
+  expect score(tab) == ["8", "3"]
+  expect_in_sight(tab, window)
+}
