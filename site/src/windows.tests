@@ -1,6 +1,6 @@
 // The words and the bench, in small windows.
 import test_tabs { BoundingBox, BrowserTab, css, open_tab, wait }
-import ./player { advice, open_batch, pack, score, try_entry }
+import ./player { advice, open_batch, pack, pick, score, try_entry, try_in }
 
 with test_tabs
 
@@ -66,5 +66,55 @@ test "so it does when it has news too" {
     == "Nobody knew that Rosa fits in Olga! You've lowered the fewest found. "
       + "Ulla will come out if you close Rosa up."
   expect score(tab) == ["8", "3"]
+  expect_in_sight(tab, window)
+}
+
+// These are the smallest, and those on each side of every size where the layout changes.
+const windows: List<(Int, Int)> = [
+  (320, 430), (320, 520), (320, 521), (567, 430), (568, 320), (568, 520), (568, 521), (860, 320),
+  (860, 521), (861, 320), (861, 520), (861, 521), (1920, 320), (1280, 800),
+]
+
+type Words = opening | chosen | refusal | hint | target | stuck | no_way | news
+
+// Queenie has the longest name.
+fn bring_up(tab: BrowserTab, words: Words) {
+  match words {
+    :opening => {}
+    :chosen => pick(tab, "Olga")
+    :refusal => try_in(tab, "Queenie", "Olga")
+    :hint => tab.click("Hint")
+    :target => {
+      for button in ["Show fewest", "Pack them this way"] { tab.click(button) }
+      tab.scroll_by(css(".tools"), 0.0, -5000.0)
+    }
+    :stuck => try_entry(tab, "Queenie", "Olga")
+    :no_way => {
+      try_entry(tab, "Queenie", "Olga")
+      tab.click("Hint")
+    }
+    :news => try_entry(tab, "Rosa", "Olga")
+  }
+}
+
+test "every kind of advice is in sight, with the dolls and the buttons, in every kind of window" {
+  set_time_limit(180s)
+  tab = open_in(windows[0], 817)
+  pack(tab, "Ulla", "Olga")
+  bring_up(tab, each(Words.all))
+  for window in windows {
+    tab.resize(window.0, window.1)
+    expect_in_sight(tab, window)
+  }
+}
+
+test "a doll who's tried on a page that's scrolled down brings the whole bench into sight" {
+  set_time_limit(120s)
+  window = each((320, 430), (568, 320))
+  tab = open_in(window, 2)
+  tab.scroll_by(css("#shelves"), 0.0, 110.0)
+  wait(1s)
+  expect tab.bounding_box(css("main")).y < -100.0
+  try_in(tab, "Juno", "Hana")
   expect_in_sight(tab, window)
 }
