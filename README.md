@@ -7,6 +7,7 @@ It's a page of HTML and SVG, written in Stet. Stet's pages are experimental, and
     stet run --watch    # serves it at http://127.0.0.1:8080 (needs Node 22.15 or later)
     stet prove          # proves the claims
     stet test           # runs the tests, some of them in Chromium
+    stet test --scripts # also runs test/, which keeps real windows busy and kills Chromium (needs Python)
     stet release        # writes the site to site/dist
 
 ## How to play
@@ -38,8 +39,8 @@ A pair is *known* once the page's own search or the player has found a way to fi
 The proofs cover the game's rules, and not the page around them. So for every rule below, these are only tested:
 
 - Turning a tap, a drag or a key into the right move, and giving the bench a pair's known placement.
-- All that's drawn or said, including that a doll is drawn where she was tried.
-- Saving and reading the save. That includes putting the right nests, marks, finds and best score in each save.
+- All that's drawn or said, including that a doll is drawn where she was tried, and that the words fit a small window.
+- Saving and reading the save. That includes putting the right nests, marks, finds and best score in each save, and getting them back after the browser is killed.
 - Keeping two tabs in step. That includes noticing that a busy tab has written over a save.
 
 | Rule | Proved | Also only tested |
@@ -77,6 +78,7 @@ Other tests play the largest batch in two tabs, and compare the page with plain 
 - Starting afresh keeps the player's finds in the target, so the fewest found and the order book's star stay as they were. Such a pair is Untried again, and is like any that the search found: Show fewest and Hint know it, and it isn't news a second time.
 - If another tab changes the number of marks while Start afresh is asking, it asks again with the new number, or stops asking if there are none. A tab that slept through a fresh start catches up at its next save, and drops the try that was on its bench.
 - Hint is off while the nests match the fewest found, on the bench too.
+- In any window of at least 320 by 430, or 568 by 320, the advice and the warning are in sight with the ring and its buttons. A low, wide window has them beside the ring. On a phone, bringing a doll to the bench or pressing Hint scrolls back up to them.
 - The first finger on a doll keeps her until it's lifted.
 - A batch can be sent at any time, and stays on the shelves to be improved. Its receipt shows it as it was sent.
 - The order book casts no batch to list it. It opens in about a fifth of a second with 500 batches sent, and in over two seconds with all 9999.

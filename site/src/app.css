@@ -31,14 +31,26 @@ dd { margin: 0; font: 700 2rem/1 var(--font-heading); font-variant-numeric: lini
 
 @media (width <= 860px) {
   .page { display: block; height: auto }
-  main { height: calc(100svh - 118px) }
+  main { height: max(100svh - 118px, 430px) }
+}
+
+@media (width <= 860px) or (height <= 520px) {
   header { padding: 10px 12px 2px }
   h1 { font-size: 1.35rem }
   .score div { padding: 0 10px }
   dt { font-size: 0.7rem }
   dd { font-size: 1.4rem }
+  .notice { padding: 4px 10px; font-size: 0.85rem; line-height: 1.25 }
 }
 
 @media (width <= 860px) and (height <= 520px) {
   main { height: 100svh }
+}
+
+/* A low, wide window has the bench's words and buttons beside the ring. */
+@media (width >= 568px) and (height <= 520px) {
+  main.at-bench { display: grid; grid-template: auto auto minmax(0, 1fr) / minmax(0, 1fr) max(310px, 45%) }
+  .at-bench header, .at-bench .notice { grid-column: 1 / -1 }
+  .at-bench .room { grid-area: 3 / 1 }
+  .at-bench .shelves { visibility: hidden }
 }

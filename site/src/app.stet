@@ -27,7 +27,7 @@ view Page() {
     on.pointerup={stage.abandon(event)}
     on.pointercancel={stage.abandon(event)}
   >
-    <main id="workshop">
+    <main id="workshop" class.at-bench={hand.on_bench is not none}>
       <header>
         <h1>"Dolls Inside " <em>"Odd"</em> " Dolls"</h1>
         <Score/>

@@ -4,6 +4,7 @@ import ./figures { Mood, Nest, OpenDoll, transform_of }
 import ./fitting { Fitting }
 import ./hand
 import ./pointer
+import ./sheets
 import ./vector { Vec }
 import ./workshop
 
@@ -17,6 +18,8 @@ type Grip = dial(degrees: F64) | doll(offset: Vec)
 pub view Bench(fitting: Fitting) {
   var held: (Int, Grip)? = none
   live scale = doll_radius / fitting.reach()
+
+  task come_into_sight { await sheets.show_workshop() }
 
   fn spot_of(event: PointerEvent) -> Vec {
     pointer.from_middle(event, Vec { x: frame, y: frame }) / @scale

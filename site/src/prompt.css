@@ -1,18 +1,32 @@
-/* Its height is fixed, so that the shelves don't jump when its words change. */
-footer { display: flex; flex: none; flex-direction: column; align-items: center; justify-content: center; gap: 8px; height: 100px; padding: 0 12px 6px }
+/* It has room for the usual words, so that the dolls don't jump when they change, and grows for any more. */
+footer { display: flex; flex: none; flex-direction: column; align-items: center; justify-content: center; gap: 8px; min-height: 100px; padding: 0 8px 6px }
 p { max-width: 46rem; margin: 0; font: 1.2rem/1.2 var(--font-heading); text-align: center; text-wrap: balance }
 small { display: block; color: var(--gold); font-size: 0.95rem; line-height: 1.1 }
 div { display: flex; gap: 8px }
 
-button { border: 1px solid #fff5; background: #fff1; color: var(--paper); box-shadow: none }
+/* The bench's buttons stay under the player's finger, whatever the words say and whether she clears. */
+.at-bench { display: grid; grid-template: 1fr auto / minmax(0, 1fr); justify-items: center; min-height: 120px }
+.go { font-weight: 700 }
+
+button { min-width: 44px; min-height: 44px; border: 1px solid #fff5; background: #fff1; color: var(--paper); box-shadow: none }
 button:hover { background: #fff3 }
-.go:enabled { border-color: transparent; background: var(--clear); color: var(--deep); font-weight: 700 }
+.go:enabled { border-color: transparent; background: var(--clear); color: var(--deep) }
 
 @media (width <= 860px) {
   p { font-size: 1.05rem }
 }
 
+@media (width <= 860px) or (height <= 520px) {
+  div { gap: 6px }
+  button:not(.icon) { padding-inline: 6px; white-space: normal }
+}
+
 @media (height <= 520px) {
-  footer { flex-direction: row; height: 54px }
   p { font-size: 1rem }
+}
+
+@media (width >= 568px) and (height <= 520px) {
+  footer:not(.at-bench) { flex-direction: row; min-height: 54px }
+  footer > button { flex: none }
+  .at-bench { grid-area: 3 / 2; padding-bottom: 14px }
 }

@@ -31,7 +31,7 @@ fn turn(degrees: Int) {
 }
 
 pub view Prompt() {
-  <footer>
+  <footer class.at-bench={hand.on_bench is not none}>
     <p id="advice" role="status">
       {advice()}
       if hand.on_bench is some(fitting)

@@ -15,12 +15,13 @@ task follow_window {
 // Roughly the pixels that app.css leaves for the shelves. It only chooses how they're arranged.
 fn space_in(window: (Int, Int)) -> Vec {
   (width, height) = window
-  (beside, around) = if width > 860 {
-    (330, 170)
-  } else if height > 520 {
-    (0, 280)
+  beside = if width > 860 { 330 } else { 0 }
+  around = if height <= 520 and width >= 568 {
+    120
+  } else if height <= 520 or width > 860 {
+    170
   } else {
-    (0, 120)
+    280
   }
 
   Vec { x: F64(max(width - beside, 200)), y: F64(max(height - around, 200)) }

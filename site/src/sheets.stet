@@ -21,11 +21,15 @@ pub fn show(sheet: Sheet) {
 
 pub fn send_off() { show(:receipt(workshop.send_off())) }
 
-action try_entry(pair: Pair) {
-  restart if running
-
+fn try_entry(pair: Pair) {
   @current = none
   hand.try_entry(pair)
+}
+
+pub action show_hint() {
+  restart if running
+
+  hand.ask_for_hint()
   await show_workshop()
 }
 
@@ -36,8 +40,8 @@ action show_fresh_start() {
   await show_workshop()
 }
 
-// On a phone, the notebook may have been opened from further down the page.
-fn show_workshop() {
+// On a phone, the page may have been scrolled down to the slip's buttons.
+pub fn show_workshop() {
   await next_draw()
   Window.scroll_into_view("workshop")
 }

@@ -1,6 +1,5 @@
 // The packing slip, which lists the nests.
 import icons { Icon }
-import ./hand
 import ./sheets
 import ./sound
 import ./workshop
@@ -36,7 +35,7 @@ view Tools() {
     <button disabled={workshop.packing.fits.is_empty()} on.click={workshop.repack([])}>
       <Icon name={icons.package_open}/>"Unpack all"
     </button>
-    <button disabled={workshop.is_at_target} on.click={hand.ask_for_hint()}>
+    <button disabled={workshop.is_at_target} on.click={sheets.show_hint()}>
       <Icon name={icons.lightbulb}/>"Hint"
     </button>
     <button on.click={sheets.show(:solution)}><Icon name={icons.eye}/>"Show fewest"</button>

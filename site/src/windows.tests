@@ -1,6 +1,6 @@
 // The words and the bench, in small windows.
 import test_tabs { BoundingBox, BrowserTab, css, open_tab, wait }
-import ./player { advice, open_batch, pack, pick, score, try_entry, try_in }
+import ./player { advice, open_batch, pack, pick, score, try_entry, try_in, turn_until_clear }
 
 with test_tabs
 
@@ -16,8 +16,8 @@ fn expect_in_sight(tab: BrowserTab, window: (Int, Int)) {
   wait(1s)
   words = tab.bounding_box(css("#advice"))
 
-  // That's at most five lines, which are wide enough for several words.
-  expect words.height <= 96.0 and words.width >= 120.0
+  // That's one line, or at most five that are wide enough for several words.
+  expect words.height < 30.0 or (words.height <= 96.0 and words.width >= 120.0)
   expect not tab.overflows_horizontally(css("#advice"))
 
   is_on_bench = tab.count(css("#bench")) == 1
@@ -117,4 +117,15 @@ test "a doll who's tried on a page that's scrolled down brings the whole bench i
   expect tab.bounding_box(css("main")).y < -100.0
   try_in(tab, "Juno", "Hana")
   expect_in_sight(tab, window)
+}
+
+test "the buttons don't move when she clears, so a tap that's meant to turn her can't close her up" {
+  set_time_limit(120s)
+  tab = open_in(each((320, 430), (568, 320), (1280, 800)), 2)
+  try_entry(tab, "Juno", "Ines")
+  wait(1s)
+  before = tab.bounding_boxes(css("main footer button"))
+  expect tab.is_disabled("Close her up") and turn_until_clear(tab)
+  wait(1s)
+  expect tab.bounding_boxes(css("main footer button")) == before
 }
