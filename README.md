@@ -59,13 +59,13 @@ The proofs cover the game's rules, and not the page around them. So for every ru
 | Starting afresh asks first, and loses no best score and changes no other batch. | The page starts afresh only after a yes. The batch's best score, its star and its known pairs stay, and every other batch's save is as it was. | That the question names the right batch and number of marks. |
 | A wiped mark stays gone until you make it again. | Straight after a fresh start, the batch loads with every doll alone and every entry Untried, whatever was saved before. | That no later save brings a mark back, even from a tab that slept, and clearing Undo and the bench. |
 | Nests and best scores are kept. | Saved nests that keep the rules come back exactly, given the same dolls. Sending a batch keeps the better of its old and new scores. The order book's list of other batches has just those that were sent, once each and in order. | Which scores get a star, and saying when the save can't be read. |
-| No tab loses another's best score, nests, marks or finds, or brings back what was wiped. | How one save is joined with another that its tab hadn't heard of. The better score, and both tabs' finds and new marks, are kept. So are both tabs' new nests, unless they want the same doll or hollow, or need a wiped mark. No mark that either tab wiped, and no nest that either took apart, comes back. | That the page joins them when it should, in the right order, and that the busy tab's doll is the one who gives way. |
+| No tab loses another's best score, nests, marks or finds, or brings back what was wiped. | How one save is joined with another that its tab hadn't heard of. The better score, and both tabs' finds and new marks, are kept. So are both tabs' new nests, unless they want the same doll or hollow, or need a wiped mark. No mark that either tab wiped, and no nest that either took apart, comes back. | That the page joins them when it should, in the right order, that the busy tab's doll is the one who gives way, and the star. |
 | A batch's number always gives the same dolls. | Nothing. | Thirty batches are checked corner by corner, among them the eight chosen ones. |
 | A hint leads toward the target. | A hint on the shelves is a move that the rules allow. | That there is one until the target is met, that following them meets it, and Hint on the bench. |
 
 The proofs say nothing about a call that panics. That matters for the target and the notebook's number. The code that picks their placements isn't proved to pick the best, so its answer is checked on every call, and it panics sooner than give a wrong number. Tests run that check on every set of pairs among six dolls, and on random ones among twelve.
 
-Other tests play the largest batch in two tabs, and compare the page with plain lists of nests and marks. No test listens to the sounds.
+Other tests play the largest batch in two tabs, and compare the page with plain lists of nests and marks. Each pair of seven kinds of save is tried in two tabs that haven't heard of each other. No test listens to the sounds.
 
 ## Choices that the brief left open
 
@@ -83,7 +83,7 @@ Other tests play the largest batch in two tabs, and compare the page with plain 
 - A batch can be sent at any time, and stays on the shelves to be improved. Its receipt shows it as it was sent.
 - The order book casts no batch to list it. It opens in about a fifth of a second with 500 batches sent, and in over two seconds with all 9999.
 - In batches 2 to 8, giving the largest hollow the largest doll that fits strands somebody. Later batches try to lay that trap, but only about a quarter manage it, and take about a second to cast.
-- Two tabs on one batch share its nests, finds, marks and best score, and a change to the nests in one clears the other's Undo. A reload opens the batch that was last opened in any tab. Choosing the batch that a tab is already on counts, and leaves its nests and Undo alone. A tab that's still running the page from before the notebook drops the marks when it saves. One from before Start afresh doesn't follow a fresh start, and when it saves it can bring wiped marks back.
+- Two tabs on one batch share its nests, finds, marks and best score, and a change to the nests in one clears the other's Undo. A reload opens the batch that was last opened in any tab. Choosing the batch that a tab is already on counts, and leaves its nests and Undo alone. A tab that's still running the page from before the notebook drops the marks when it saves. One from before Start afresh doesn't follow a fresh start, and when it saves it can bring wiped marks back. One from before the journal has none of the protection below.
 - A busy tab keeps all that another saves meanwhile, and its own change too. Each save is also written in a journal, and any tab that finds it missing makes it again. The journal goes back an hour, so only a tab that was stuck for longer than that could lose one. If both tabs moved the same doll or filled the same hollow, the busy tab's doll gives way and keeps her mark. A fresh start wipes only the marks that its tab knew of, and any nest that needs one. Two saves within a few milliseconds of each other may still lose one, as when both move the same doll.
 - If the browser is killed, all that was saved two seconds or more before comes back, a moment after the page opens, and the page goes to the batch that was last opened. What can still be lost is a save from those last two seconds, one that the storage had no room for, and a change to the sound from the last minute.
 - If the save can't be read, the packing, marks and best scores are gone, and a notice says so until the next save. That save first copies the old text to the key `odd-dolls.unread` in the browser's storage. The page has no way to bring it back. A tab that was already open still has its progress, so it shows no notice, and its next save puts that back.
@@ -107,4 +107,5 @@ It uses Stet's look, icons, dialog, list_keys, shortcuts and undo. It leaves out
 - extra/gestures pans and zooms a whole picture, and has no turning.
 - extra/data_table sorts and filters rows of columns, and the order book is a grid of buttons in one fixed order. So is the notebook, which is a triangle whose columns are the batch's dolls, and not a record's fields.
 - Toasts would cover the dolls, and advice has to stay until it's acted on, so there's one status line.
+- storage.records would only show another tab's save after a wait, and asks before a tab is closed in mid-save. So the ledger is a slot, and its journal is in Storage's area `:unsent`.
 - Tooltips aren't needed, since every button but the two turning arrows has its words on it, or in the notebook at the head of its row and column. A phone couldn't show them there anyway.
