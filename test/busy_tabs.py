@@ -7,7 +7,7 @@ from chromium import Browser, Window
 
 def send_while_a_batch_is_cast(browser, first, second):
     second.type_batch(10)
-    cast = second.begin("press('Open')")
+    cast = second.begin_press("Open")
     time.sleep(0.1)
     first.press("Send off 3 nests", "Keep packing")
     cast()
@@ -22,7 +22,7 @@ def start_afresh_while_a_batch_is_cast(browser, first, second):
     first.press("Notebook", "Start afresh")
     second.open_batch(9)
     second.press("Send off 9 nests")
-    cast = second.begin("press('Next batch')")
+    cast = second.begin_press("Next batch")
     time.sleep(0.1)
     first.press("Yes, start afresh")
     cast()
@@ -37,7 +37,7 @@ def start_afresh_while_a_batch_is_cast(browser, first, second):
 def send_while_a_batch_is_started_afresh(browser, first, second):
     second.open_batch(8)
     second.press("Show fewest", "Pack them this way", "Notebook", "Start afresh")
-    wipe = second.begin("press('Yes, start afresh')")
+    wipe = second.begin_press("Yes, start afresh")
     time.sleep(0.1)
     first.press("Send off 3 nests", "Keep packing")
     wipe()

@@ -129,16 +129,19 @@ class Window:
             assert time.monotonic() < deadline, f"{script} gave {shown!r}, and not {wanted!r}"
             time.sleep(0.05)
 
+    def begin_press(self, target):
+        self.expect(f"find({target!r}) != null", True)
+        return self.begin(f"press({target!r})")
+
     def press(self, *targets):
         for target in targets:
-            self.expect(f"find({target!r}) != null", True)
-            self.run(f"press({target!r})")
+            self.begin_press(target)()
 
     def slow_down(self, times):
         self.send("Emulation.setCPUThrottlingRate", rate=times)()
 
     def type_batch(self, number):
-        self.press("Batches")
+        self.press("Batches", ".sheet-of-paper input")
         self.run("const field = document.querySelector('dialog input'); field.focus(); field.select()")
         self.send("Input.insertText", text=str(number))()
 
