@@ -1,6 +1,7 @@
 #!/usr/bin/env -S python3 -B
 """Chromium can take a minute to write its storage to disk, and is killed sooner than that."""
 import time
+from concurrent.futures import ThreadPoolExecutor
 
 from chromium import Browser, Window
 
@@ -68,7 +69,26 @@ def saves_that_a_busy_tab_hadnt_heard_of(browser):
     window.expect_sent({1: 3, 2: 3})
 
 
-for case in a_score_and_a_fresh_start, an_old_save, saves_that_a_busy_tab_hadnt_heard_of:
-    print(case.__name__, flush=True)
+def a_score_while_the_next_batch_is_cast(browser):
+    window = Window(browser)
+    window.open_batch(9)
+    time.sleep(FIRST_WRITE)
+    window.slow_down(8)
+    window.press("Send off 9 nests")
+    window.begin_press("Next batch")
+    kill_and_open(browser).expect_sent({9: 9})
+
+
+def run(case):
     with Browser() as browser:
         case(browser)
+
+
+# They spend most of their time waiting.
+with ThreadPoolExecutor(2) as pool:
+    list(pool.map(run, [
+        a_score_and_a_fresh_start,
+        an_old_save,
+        saves_that_a_busy_tab_hadnt_heard_of,
+        a_score_while_the_next_batch_is_cast,
+    ]))
