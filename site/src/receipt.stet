@@ -3,6 +3,7 @@ import ./batch { last_batch }
 import ./crate { Crate }
 import ./game { Game }
 import ./paper { Paper }
+import ./saves
 import ./workshop
 
 fn nests(count: Int) -> Text { count.with_noun("nest", "nests") }
@@ -12,9 +13,13 @@ pub view Receipt(sent: Game, on.close, on.show_fewest) {
   live fewest = sent.target.nest_count()
   live is_best = sent.spare_nests() == 0
 
-  fn go_on() {
+  action go_on() {
+    skip if running
+
+    // The score has only just been saved, and casting a batch can take seconds.
+    await saves.wait_for_disk()
     workshop.open(workshop.batch.number % last_batch + 1)
-    on.close()
+    await on.close()
   }
 
   <Paper aria-labelledby="receipt-title" on.close={on.close()}>

@@ -139,3 +139,7 @@ fn record(make_change: pure fn(edit Ledger) -> Deed) {
   // If there's no room for this, the ledger has the change all the same, or the slot says so.
   _ = Storage.set(:unsent, key, json.encode(entry))
 }
+
+// The journal's copy to the disk stalls while the tab is busy, and can't be awaited. So this waits
+// for a write that begins after it, and stores nothing.
+pub fn wait_for_disk() { _ = await Storage.set_file("odd-dolls.none", none) }
