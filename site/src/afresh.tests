@@ -1,20 +1,17 @@
 // Starting a batch afresh.
-import json
 import test_tabs { BrowserTab, css, open_tab, wait }
 import ./batch { Batch }
-import ./doll { Pose }
-import ./ledger { Ledger, Progress }
+import ./ledger { Progress }
 import ./notebook { Notebook }
-import ./packing { Fit, Pair }
+import ./packing { Pair }
 import ./player {
   Reading, advice, angle, drag_over, listed_nests, open_batch, pack, pick, read_notebook,
   read_open_notebook, score, start_afresh, try_entry, try_in,
 }
+import ./samples { yana_in_sonya }
+import ./stored { ledger_of, saved_ledger, saved_text, store_ledger, store_text }
 
 with test_tabs
-
-// The search finds 21 pairs in batch 7, and misses this one.
-const yana_in_sonya = Fit { inner: 6, outer: 1, pose: Pose { x: -4, y: -140, angle: 358 } }
 
 test "however a find was saved, a fresh start wipes its mark and keeps it in the target" {
   set_time_limit(120s)
@@ -27,8 +24,7 @@ test "however a find was saved, a fresh start wipes its mark and keeps it in the
     },
   )
 
-  var ledger = Ledger {}
-  ledger.batches[7] = Progress { ..saved, fewest: 3, best_sent: 4 }
+  var ledger = ledger_of(7, Progress { ..saved, fewest: 3, best_sent: 4 })
   expect ledger.resume(batch).mark(yana_in_sonya.pair()) == :fits
   ledger.start_afresh(batch)
   expect ledger.progress(7)
@@ -64,8 +60,6 @@ fn expect_asked(tab: BrowserTab, batch: Int, marks: Str) {
     "{marks} will go, and every doll will stand alone. Your best score stays. This can't be undone.",
   ]
 }
-
-fn saved_text(tab: BrowserTab) -> Text { tab.stored(:local, "odd-dolls") else panic("no save") }
 
 test "Start afresh is disabled just while every entry is Untried" {
   set_time_limit(120s)
@@ -113,9 +107,8 @@ test "the question counts the entries that show a mark, whatever was saved" {
   // One pair has both marks, one is known to fit, one is listed twice, and one has no entry.
   dead_ends =
     [(6, 1), (8, 0), (1, 0), (1, 0), (0, 1)].map(((inner, outer)) => Pair { inner, outer })
-  var ledger = Ledger { current: 7 }
-  ledger.batches[7] = Progress { finds: [yana_in_sonya], notebook: Notebook { dead_ends } }
-  tab.store(:local, "odd-dolls", json.encode(ledger))
+  ledger = ledger_of(7, Progress { finds: [yana_in_sonya], notebook: Notebook { dead_ends } })
+  store_ledger(tab, ledger)
   tab.click("Notebook")
   expect read_open_notebook(tab).marked == ["Sonya in Rosa: No way found", "Yana in Sonya: Fits"]
   tab.click("Start afresh")
@@ -183,7 +176,7 @@ const sent_with_a_find = concat([
 test "a find that lowered the target still counts, but is Untried until she clears again" {
   set_time_limit(180s)
   tab = open_tab("/")
-  tab.store(:local, "odd-dolls", sent_with_a_find)
+  store_text(tab, sent_with_a_find)
   tab.reload()
   expect read_notebook(tab).marked == ["Rosa in Olga: Fits"]
   start_afresh(tab)
@@ -290,12 +283,10 @@ test "a tab on another batch keeps its bench and Undo, and brings back no mark w
   }
 }
 
-fn saved_ledger(tab: BrowserTab) -> Ledger { json.decode<Ledger>(saved_text(tab)) }
-
 fn sleep_through_a_fresh_start(tab: BrowserTab) {
   var elsewhere = saved_ledger(tab)
   elsewhere.start_afresh(Batch(2))
-  tab.store(:local, "odd-dolls", json.encode(elsewhere), is_heard: false)
+  store_ledger(tab, elsewhere, is_heard: false)
 }
 
 type StaleMove = tap | drop | entry | close_up | turn | hint | undo | send | reopen
@@ -363,7 +354,7 @@ test "a tab that slept wipes no more marks than it asked about, and loses no sco
   progress.notebook.dead_ends.push(Pair { inner: 3, outer: 1 })
   progress.note_sent(3)
   elsewhere.batches[7] = Progress { finds: [yana_in_sonya], best_sent: 5 }
-  tab.store(:local, "odd-dolls", json.encode(elsewhere), is_heard: false)
+  store_ledger(tab, elsewhere, is_heard: false)
   tab.click(if is_asking { "Yes, start afresh" } else { "Start afresh" })
   expect_asked(tab, 2, "2 marks")
   expect saved_ledger(tab) == elsewhere

@@ -1,9 +1,9 @@
 import json
-import test_tabs { css, open_blank_tab }
+import test_tabs { css }
 import ./batch { Batch }
 import ./doll { Pose }
-import ./ledger { Ledger }
-import ./samples { upright }
+import ./samples { upright, yana_in_sonya }
+import ./stored { ledger_of, open_on_save }
 
 fn merged(before: Progress, ours: Progress, theirs: Progress) -> Progress {
   Change.between(before, ours).made_on(theirs)
@@ -25,19 +25,15 @@ test "listing the marks of a save from before the notebook doesn't bring them ba
   expect merged(before, fresh, sent) == Progress { ..fresh, best_sent: 2 }
 }
 
-// The search finds 21 pairs in batch 7, and misses this one.
 fn finding_yana_in_sonya(x: Int) -> Progress {
-  Progress { finds: [Fit { inner: 6, outer: 1, pose: Pose { x, y: -140, angle: 358 } }] }
+  Progress { finds: [Fit { ..yana_in_sonya, pose: Pose { ..yana_in_sonya.pose, x } }] }
 }
 
 test "a pair that two tabs find in different poses counts once" with test_tabs {
   set_time_limit(120s)
-  var ledger = Ledger { current: 7 }
-  ledger.batches[7] = merged(Progress {}, finding_yana_in_sonya(-4), finding_yana_in_sonya(-5))
+  ledger = ledger_of(7, merged(Progress {}, finding_yana_in_sonya(-4), finding_yana_in_sonya(-5)))
   expect ledger.resume(Batch(7)).target.known.size == 23
-  tab = open_blank_tab()
-  tab.store(:local, "odd-dolls", json.encode(ledger))
-  tab.visit("/")
+  tab = open_on_save(json.encode(ledger))
   tab.click("Show fewest")
   expect tab.has_text(css("dialog p"), "the 22 pairs")
 }

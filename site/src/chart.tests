@@ -3,6 +3,7 @@ import ./player {
   Reading, advice, open_batch, pack, read_notebook, read_open_notebook, score, try_entry, try_in,
   turn_until_clear, listed_nests,
 }
+import ./stored { store_text }
 
 with test_tabs
 
@@ -82,7 +83,7 @@ const saved_batch_817 = concat([
 test "in a save from before the notebook, the packed pairs and the finds are Fits, in every tab" {
   set_time_limit(180s)
   tab = open_tab("/")
-  tab.store(:local, "odd-dolls", saved_batch_817)
+  store_text(tab, saved_batch_817)
   tab.reload()
   marked: List<Text> = ["Rosa in Olga: Fits", "Ulla in Mila: Fits, packed now"]
   expect read_notebook(tab) == Reading { untried: 34, marked, allows: 7 }

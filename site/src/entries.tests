@@ -1,13 +1,13 @@
 // Trying a pair by pressing its entry in the notebook.
-import json
 import test_tabs { BrowserTab, css, open_tab, wait }
 import ./batch { Batch }
-import ./ledger { Ledger, Progress }
+import ./ledger { Progress }
 import ./player {
   Reading, advice, drag_over, listed_nests, open_batch, pack, read_notebook, read_open_notebook,
   score, try_entry, try_in, turn_until_clear,
 }
 import ./samples { upright }
+import ./stored { ledger_of, store_ledger }
 
 with test_tabs
 
@@ -107,9 +107,7 @@ test "in a tab that slept, closing her up never brings out a doll who wasn't nam
   tab = open_tab("/")
   try_entry(tab, "Bruna", "Agata")
   expect turn_until_clear(tab)
-  var elsewhere = Ledger {}
-  elsewhere.batches[1] = Progress { fits: [upright(2, 0)] }
-  tab.store(:local, "odd-dolls", json.encode(elsewhere), is_heard: false)
+  store_ledger(tab, ledger_of(1, Progress { fits: [upright(2, 0)] }), is_heard: false)
   tab.click("Close her up")
   expect listed_nests(tab) == ["Agata Cleo", "Bruna"] and tab.count(css("#bench")) == 0
 }

@@ -2,13 +2,13 @@
 // brings the fewest found from 4 nests down to 3.
 import json
 import test_tabs { BrowserTab, css, open_tab, wait }
-import ./doll { Pose }
 import ./ledger { Ledger, Progress }
 import ./packing { Fit }
 import ./player {
   advice, drag_over, listed_nests, open_batch, pack, score, try_in, turn_until_clear,
 }
-import ./samples { upright }
+import ./samples { rosa_in_olga, upright, yana_in_sonya }
+import ./stored { ledger_of, saved_ledger, store_ledger, store_text }
 import ./vector { Vec }
 
 with test_tabs
@@ -74,11 +74,7 @@ test "a find neither adds to Undo nor clears it, and is only news once" {
   expect advice(tab) == "Rosa clears Olga's wall all the way round!"
 }
 
-const rosa_in_olga = Fit { inner: 5, outer: 2, pose: Pose { x: 26, y: -30 } }
-
-fn saved_817(tab: BrowserTab) -> Progress {
-  json.decode<Ledger>(tab.stored(:local, "odd-dolls") else "").progress(817)
-}
+fn saved_817(tab: BrowserTab) -> Progress { saved_ledger(tab).progress(817) }
 
 // Rosa fits within two degrees of upright, so at ten she lands on the bench stuck.
 fn drop_rosa_askew(tab: BrowserTab) {
@@ -159,23 +155,21 @@ test "a find that doesn't lower the target is counted without any news" {
 }
 
 // Another tab has put Rosa in Olga, sent the batch off in 4 nests, and unpacked it again.
-fn saved_elsewhere() -> Text {
-  var ledger = Ledger { current: 817 }
-  ledger.batches[817] = Progress { finds: [rosa_in_olga], fewest: 3, best_sent: 4 }
-  json.encode(ledger)
+fn saved_elsewhere() -> Ledger {
+  ledger_of(817, Progress { finds: [rosa_in_olga], fewest: 3, best_sent: 4 })
 }
 
 test "another tab's find counts here, even if its nests are the same as these" {
   set_time_limit(180s)
   tab = open_batch_817()
-  tab.store(:local, "odd-dolls", saved_elsewhere())
+  store_ledger(tab, saved_elsewhere())
   expect score(tab) == ["9", "3"]
 }
 
 test "a tab that slept through another's find and score doesn't erase them" {
   set_time_limit(180s)
   tab = open_batch_817()
-  tab.store(:local, "odd-dolls", saved_elsewhere(), is_heard: false)
+  store_ledger(tab, saved_elsewhere(), is_heard: false)
   if each(true, false) {
     pack(tab, "Ulla", "Mila")
     expect listed_nests(tab)[0] == "Mila Ulla" and score(tab) == ["8", "3"]
@@ -185,7 +179,7 @@ test "a tab that slept through another's find and score doesn't erase them" {
     expect tab.texts(css("dialog p")) == ["They could have gone in 3 nests, which is 6 fewer."]
   }
 
-  kept = json.decode<Ledger>(tab.stored(:local, "odd-dolls") else "").progress(817)
+  kept = saved_817(tab)
   expect kept.finds == [rosa_in_olga] and kept.fewest == 3 and kept.best_sent == 4
 }
 
@@ -194,7 +188,7 @@ test "a find that's made again after the browser's storage was cleared is kept" 
   tab = open_batch_817()
   pack(tab, "Rosa", "Olga")
   tab.click("Undo")
-  tab.store(:local, "odd-dolls", none, is_heard: false)
+  store_text(tab, none, is_heard: false)
   pack(tab, "Rosa", "Olga")
   tab.click("Undo")
   open_batch(tab, 1)
@@ -207,7 +201,7 @@ test "so is one that's only shown on the bench again" {
   tab = open_batch_817()
   try_in(tab, "Rosa", "Olga")
   tab.click("Put back")
-  tab.store(:local, "odd-dolls", none, is_heard: false)
+  store_text(tab, none, is_heard: false)
   try_in(tab, "Rosa", "Olga")
   expect not tab.is_disabled("Close her up") and saved_817(tab).finds == [rosa_in_olga]
 }
@@ -218,9 +212,8 @@ test "two tabs that find the same pair save it once, and keep their benches and 
   pack(tab, "Ulla", "Mila")
   drop_rosa_askew(tab)
 
-  var elsewhere = Ledger { current: 817 }
-  elsewhere.batches[817] = Progress { ..saved_817(tab), finds: [rosa_in_olga], fewest: 3 }
-  tab.store(:local, "odd-dolls", json.encode(elsewhere), is_heard: each(true, false))
+  elsewhere = ledger_of(817, Progress { ..saved_817(tab), finds: [rosa_in_olga], fewest: 3 })
+  store_ledger(tab, elsewhere, is_heard: each(true, false))
   tab.click("Turn left")
   expect advice(tab) == "Rosa clears Olga's wall all the way round!" and score(tab) == ["8", "3"]
   expect saved_817(tab).finds == [rosa_in_olga]
@@ -244,7 +237,6 @@ test "a find counts while the storage is full" {
 data Save { text: Text?, nests: Int = 9, pairs: Int = 21 }
 
 fn saves_of_batch_7() -> List<Save> {
-  yana_in_sonya = Fit { inner: 6, outer: 1, pose: Pose { x: -4, y: -140, angle: 358 } }
   [
     Save { text: none },
     Save { text: batch_7_with([upright(8, 0)], []), nests: 8 },
@@ -254,9 +246,7 @@ fn saves_of_batch_7() -> List<Save> {
 }
 
 fn batch_7_with(fits: [Fit], finds: [Fit]) -> Text {
-  var ledger = Ledger { current: 7 }
-  ledger.batches[7] = Progress { fits, finds, fewest: 3 }
-  json.encode(ledger)
+  json.encode(ledger_of(7, Progress { fits, finds, fewest: 3 }))
 }
 
 test "whatever is saved elsewhere, a tab has just the nests and the finds that are saved" {
@@ -265,8 +255,8 @@ test "whatever is saved elsewhere, a tab has just the nests and the finds that a
   open_batch(tab, 7)
   earlier = each(saves_of_batch_7())
   for later in saves_of_batch_7() {
-    tab.store(:local, "odd-dolls", earlier.text)
-    tab.store(:local, "odd-dolls", later.text)
+    store_text(tab, earlier.text)
+    store_text(tab, later.text)
     expect score(tab) == ["{later.nests}", "3"]
     tab.click("Show fewest")
     expect tab.has_text(css("dialog p"), "the {later.pairs} pairs")

@@ -1,26 +1,20 @@
 // What happens when the page opens on a save that it can't read.
-import test_tabs { BrowserTab, css, open_blank_tab, role }
+import test_tabs { css, role }
 import ./player { pack, score }
+import ./stored { open_on_save, saved_text, store_text }
 
 with test_tabs
 
 const notice =
   "Your saved progress couldn't be read, so your packing, marks and best scores are gone."
 
-fn open_on(saved: Str?) -> BrowserTab {
-  tab = open_blank_tab()
-  tab.store(:local, "odd-dolls", saved)
-  tab.visit("/")
-  tab
-}
-
 test "the page says that a save couldn't be read, keeps its text, and can be played and saved" {
   set_time_limit(120s)
   cut_short = `{"current":3,"batches":`
-  tab = open_on(cut_short)
+  tab = open_on_save(cut_short)
   expect tab.texts(css(".eyebrow")) == ["Batch 1 · 3 dolls"] and score(tab) == ["3", "1"]
   expect tab.texts(role(:alert)) == [notice]
-  expect tab.stored(:local, "odd-dolls") == cut_short
+  expect saved_text(tab) == cut_short
   pack(tab, "Cleo", "Bruna")
   tab.reload()
   expect score(tab) == ["2", "1"] and not tab.is_visible(notice)
@@ -33,10 +27,10 @@ test "a save either comes back or gets the notice, and a first visit gets none" 
   set_time_limit(180s)
   cut_short = List.filled_by(8, i => Text(whole_save[..i * 11]))
   wrong = ["null", "[]", "dolls", `{"current":0}`, whole_save.replace("3", `"three"`)]
-  tab = open_on(none)
+  tab = open_on_save(none)
   expect not tab.is_visible(notice)
   for text in cut_short + wrong + [whole_save] {
-    tab.store(:local, "odd-dolls", text)
+    store_text(tab, text)
     tab.reload()
     expect tab.is_visible(notice) == (text != whole_save)
     expect score(tab) == if text == whole_save { ["4", "2"] } else { ["3", "1"] }
@@ -46,7 +40,7 @@ test "a save either comes back or gets the notice, and a first visit gets none" 
 test "the notice is in plain sight, and covers no doll" {
   set_time_limit(120s)
   (width, height) = each((1280, 800), (390, 800), (800, 390))
-  tab = open_on("dolls")
+  tab = open_on_save("dolls")
   tab.resize(width, height)
   box = tab.bounding_box(role(:alert))
   expect box.y >= 0.0 and box.y + box.height <= F64(height)
@@ -56,8 +50,8 @@ test "the notice is in plain sight, and covers no doll" {
 
 test "the page says that the best scores are gone just when they are, and never calls that afresh" {
   set_time_limit(120s)
-  tab = open_on(whole_save)
-  tab.store(:local, "odd-dolls", each(whole_save, "dolls"))
+  tab = open_on_save(whole_save)
+  store_text(tab, each(whole_save, "dolls"))
   if each(true, false) { tab.reload() }
   expect not tab.has_text(css("main"), "afresh")
   says_gone = tab.has_text(css("main"), "best scores are gone")

@@ -1,13 +1,12 @@
 // How a pair gets its mark on the bench, and what the mark then does.
-import json
 import test_tabs { BrowserTab, css, open_tab, wait }
-import ./doll { Pose }
-import ./ledger { Ledger, Progress }
-import ./packing { Fit }
+import ./ledger { Progress }
 import ./player {
   Reading, advice, angle, drag_over, listed_nests, open_batch, pack, pick, read_notebook, try_in,
   turn_until_clear,
 }
+import ./samples { yana_in_sonya }
+import ./stored { ledger_of, store_ledger }
 import ./vector { Vec }
 
 with test_tabs
@@ -178,10 +177,7 @@ test "when a tab would say that there's no way, another tab's fit wins, even if 
     tab.pointer_up()
   }
 
-  var elsewhere = Ledger { current: 7 }
-  yana_in_sonya = Fit { inner: 6, outer: 1, pose: Pose { x: -4, y: -140, angle: 358 } }
-  elsewhere.batches[7] = Progress { finds: [yana_in_sonya] }
-  tab.store(:local, "odd-dolls", json.encode(elsewhere), is_heard: is_heard)
+  store_ledger(tab, ledger_of(7, Progress { finds: [yana_in_sonya] }), is_heard: is_heard)
   expect tab.is_disabled("Close her up")
   if is_hint {
     tab.click("Hint")

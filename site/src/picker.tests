@@ -1,8 +1,8 @@
-import json
 import random
 import test_tabs { BrowserTab, css, open_tab, wait }
 import ./ledger { Ledger, Progress }
 import ./player { listed_nests, open_batch, pack, score, try_in }
+import ./stored { store_ledger }
 
 with test_tabs
 
@@ -94,7 +94,7 @@ test "every score that's saved is shown once, in order, with a star just for the
   }
 
   tab = open_tab("/")
-  tab.store(:local, "odd-dolls", json.encode(ledger))
+  store_ledger(tab, ledger)
   tab.click("Batches")
   shown = tab.texts(css(".order")).filter_map(card => {
     number = try card.replace(".", "").words().list().first_where(word => word.to_int() is not none)
@@ -110,7 +110,7 @@ fn send_all_elsewhere(tab: BrowserTab, last: Int) {
     ledger.batches[number] = Progress { fewest: 3, best_sent: 3 + number % 2 }
   }
 
-  tab.store(:local, "odd-dolls", json.encode(ledger))
+  store_ledger(tab, ledger)
 }
 
 test "the field for a number stays in sight and before the list, with hundreds listed" {

@@ -1,9 +1,10 @@
-import json
 import test_tabs { BrowserTab, css, open_tab }
 import ./doll { Pose }
-import ./ledger { Ledger, Progress }
+import ./ledger { Progress }
 import ./packing { Fit }
 import ./player { open_batch, pack, score, try_in, turn_until_clear }
+import ./samples { cleo_in_bruna }
+import ./stored { ledger_of, store_ledger }
 
 with test_tabs
 
@@ -58,7 +59,6 @@ test "a receipt isn't stamped for nests that another tab packed afterward" {
 
 const bruna_in_agata = Fit { inner: 1, outer: 0, pose: Pose { y: 128, angle: 88 } }
 const cleo_in_agata = Fit { inner: 2, outer: 0, pose: Pose {} }
-const cleo_in_bruna = Fit { inner: 2, outer: 1, pose: Pose { y: 128, angle: 352 } }
 
 // Every way to pack the first batch, with its nests as the crate labels them.
 const packings: List<(List<Fit>, List<Text>)> = [
@@ -70,9 +70,7 @@ const packings: List<(List<Fit>, List<Text>)> = [
 ]
 
 fn pack_elsewhere(tab: BrowserTab, fits: [Fit]) {
-  var ledger = Ledger {}
-  ledger.batches[1] = Progress { fits }
-  tab.store(:local, "odd-dolls", json.encode(ledger))
+  store_ledger(tab, ledger_of(1, Progress { fits }))
 }
 
 test "a receipt shows what was sent, however the batch is packed afterward" {

@@ -1,4 +1,4 @@
-// Dolls that the tests share.
+// Dolls and fits that the tests share.
 import ./doll { Doll, Pose }
 import ./mold { Mold }
 import ./packing { Dolls, Fit }
@@ -16,3 +16,12 @@ pub fn dumplings(count: Int) -> Dolls {
 }
 
 pub fn upright(inner: Int, outer: Int) -> Fit { Fit { inner, outer, pose: Pose {} } }
+
+// This is in batch 1.
+pub const cleo_in_bruna = Fit { inner: 2, outer: 1, pose: Pose { y: 128, angle: 352 } }
+
+// The search finds 21 pairs in batch 7, and misses this one.
+pub const yana_in_sonya = Fit { inner: 6, outer: 1, pose: Pose { x: -4, y: -140, angle: 358 } }
+
+// The search misses this one in batch 817, where it brings the fewest found from 4 nests down to 3.
+pub const rosa_in_olga = Fit { inner: 5, outer: 2, pose: Pose { x: 26, y: -30 } }

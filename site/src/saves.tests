@@ -2,6 +2,7 @@
 // in a browser of its own, and hears of the other's writes only when the test says so.
 import test_tabs { BrowserTab, TabStorageArea, css, open_blank_tab, open_tab, wait }
 import ./player { Reading, listed_nests, open_batch, read_notebook, score, start_afresh, try_entry }
+import ./stored { journal_prefix, save_key, saved_ledger, store_text }
 
 with test_tabs
 
@@ -29,7 +30,7 @@ fn hear(tab: BrowserTab, before: Texts, after: Texts) {
   }
 }
 
-fn open_on(texts: Texts, browser: Str) -> BrowserTab {
+fn open_with_storage(texts: Texts, browser: Str) -> BrowserTab {
   tab = open_blank_tab(browser: browser)
   for (area, key), text in texts {
     if area == :local { tab.store(area, key, text) }
@@ -111,12 +112,12 @@ test "whatever two tabs save before either hears of the other, both changes are 
   moves = [each(Move.all), each(Move.all)]
   tab = open_on_a_nest()
   before = texts_of(tab)
-  busy = open_on(before, "busy")
+  busy = open_with_storage(before, "busy")
   make(tab, moves[0])
   make(busy, moves[1])
   hear(tab, before, texts_of(busy))
 
-  later = open_on(texts_of(tab), "later")
+  later = open_with_storage(texts_of(tab), "later")
   expect later.is_visible("Batch 3 · 6 dolls") == moves.has(:open)
   for either in [tab, later] { expect_made(either, moves) }
 }
@@ -124,7 +125,7 @@ test "whatever two tabs save before either hears of the other, both changes are 
 // Another tab takes these steps, and has heard of nothing that this one does `meanwhile`.
 fn in_a_busy_tab(tab: BrowserTab, steps: fn(BrowserTab), meanwhile: fn()) {
   before = texts_of(tab)
-  busy = open_on(before, "busy")
+  busy = open_with_storage(before, "busy")
   meanwhile()
   steps(busy)
   hear(tab, before, texts_of(busy))
@@ -171,9 +172,8 @@ test "the journal holds only the last hour's saves" {
   for _ in 0..3 {
     wait(40m)
     for button in ["Take out Juno", "Undo"] { tab.click(button) }
-    counts.push(texts_of(tab).count((place, _) => place.1.starts_with(prefix)))
-    expect json.decode<Ledger>(tab.stored(:local, "odd-dolls") else "").entries.size
-      == counts.last()
+    counts.push(texts_of(tab).count((place, _) => place.1.starts_with(journal_prefix)))
+    expect saved_ledger(tab).entries.size == counts.last()
   }
 
   expect counts == [6, 4, 4]
@@ -182,7 +182,7 @@ test "the journal holds only the last hour's saves" {
 test "a damaged save isn't pieced together from the journal" {
   set_time_limit(120s)
   tab = open_on_a_nest()
-  tab.store(:local, "odd-dolls", "dolls", is_heard: each(true, false))
+  store_text(tab, "dolls", is_heard: each(true, false))
   tab.reload()
   open_batch(tab, 3)
   tab.reload()
@@ -199,7 +199,7 @@ fn open_after_a_kill(tab: BrowserTab, written: Texts) -> BrowserTab {
   }
 
   wait(2s)
-  reopened = open_on(written, "reopened")
+  reopened = open_with_storage(written, "reopened")
   hear(reopened, written, restored)
   wait(1s)
   reopened
@@ -220,8 +220,8 @@ test "whatever was saved comes back after a kill, however little of it was on th
 test "what's saved in place of a damaged save comes back too, and ends the notice" {
   set_time_limit(120s)
   var written = Texts()
-  written[(:local, "odd-dolls")] = "dolls"
-  tab = open_on(written, "tab")
+  written[(:local, save_key)] = "dolls"
+  tab = open_with_storage(written, "tab")
   expect tab.count(css(".notice")) == 1
   tab.click("Send off 3 nests")
   reopened = open_after_a_kill(tab, written)

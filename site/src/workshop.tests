@@ -1,13 +1,10 @@
-import json
 import test_tabs { css, open_tab }
-import ./doll { Pose }
 import ./ledger { Ledger }
 import ./player { advice, listed_nests, open_batch, pack, pick, score, try_in, turn_until_clear }
-import ./samples { upright }
+import ./samples { cleo_in_bruna, upright }
+import ./stored { ledger_of, saved_ledger, store_ledger, store_text }
 
 with test_tabs
-
-const cleo_in_bruna = Fit { inner: 2, outer: 1, pose: Pose { y: 128, angle: 352 } }
 
 test "a doll who's taken out keeps her contents, and each step can be undone" {
   tab = open_tab("/")
@@ -70,9 +67,8 @@ test "a tab that slept while the nests changed makes its next move on the new on
   try_in(tab, "Bruna", "Agata")
   expect turn_until_clear(tab)
 
-  var elsewhere = Ledger {}
-  elsewhere.batches[1] = Progress { fits: [upright(2, 0)], fewest: 1, best_sent: 1 }
-  tab.store(:local, "odd-dolls", json.encode(elsewhere), is_heard: false)
+  elsewhere = ledger_of(1, Progress { fits: [upright(2, 0)], fewest: 1, best_sent: 1 })
+  store_ledger(tab, elsewhere, is_heard: false)
 
   // Agata's hollow has been filled meanwhile, and there's nothing left to undo.
   button = each("Close her up", "Undo", "Take out Cleo", "Unpack all")
@@ -80,7 +76,7 @@ test "a tab that slept while the nests changed makes its next move on the new on
   is_kept = button == "Close her up" or button == "Undo"
   expect listed_nests(tab).size == if is_kept { 2 } else { 3 }
 
-  kept = json.decode<Ledger>(tab.stored(:local, "odd-dolls") else "").progress(1)
+  kept = saved_ledger(tab).progress(1)
   expect kept.fits.size == Int(is_kept) and kept.fits.all(fit => fit == upright(2, 0))
   expect kept.best_sent == 1
 }
@@ -90,9 +86,7 @@ test "in a tab that slept, a doll who comes clear stays on the bench unless her 
   (packed, stays) = each((upright(2, 0), false), (cleo_in_bruna, true))
   tab = open_tab("/")
   try_in(tab, "Bruna", "Agata")
-  var elsewhere = Ledger {}
-  elsewhere.batches[1] = Progress { fits: [packed] }
-  tab.store(:local, "odd-dolls", json.encode(elsewhere), is_heard: false)
+  store_ledger(tab, ledger_of(1, Progress { fits: [packed] }), is_heard: false)
   for _ in 0..24 {
     if score(tab)[0] == "3" { tab.click("Turn right") }
   }
@@ -104,7 +98,7 @@ test "in a tab that slept, a doll who comes clear stays on the bench unless her 
 test "taking out a doll who's already out leaves nothing to undo" {
   tab = open_tab("/")
   pack(tab, "Cleo", "Bruna")
-  tab.store(:local, "odd-dolls", json.encode(Ledger {}), is_heard: false)
+  store_ledger(tab, Ledger {}, is_heard: false)
   tab.click("Take out Cleo")
   expect listed_nests(tab) == ["Agata", "Bruna", "Cleo"] and tab.is_disabled("Undo")
 }
@@ -122,7 +116,7 @@ test "in a tab that slept, a move can be undone just when it changed the newest 
     newest = ["Agata Cleo", "Bruna"]
   }
 
-  tab.store(:local, "odd-dolls", json.encode(elsewhere), is_heard: false)
+  store_ledger(tab, elsewhere, is_heard: false)
   tab.click(each("Close her up", "Undo", "Take out Cleo", "Unpack all"))
   expect tab.is_disabled("Undo") == (listed_nests(tab) == newest)
   tab.press("ctrl+z")
@@ -137,7 +131,7 @@ test "a pair is saved as Fits as soon as she clears, and stays so when she's unp
   tab.reload()
   pack(tab, "Bruna", "Agata")
   tab.click("Undo")
-  kept = json.decode<Ledger>(tab.stored(:local, "odd-dolls") else "").progress(1)
+  kept = saved_ledger(tab).progress(1)
   expect kept.notebook.fits.map(fit => (fit.inner, fit.outer)) == [(2, 0), (1, 0)]
   expect kept.fits.is_empty() and kept.finds.is_empty()
 }
@@ -145,13 +139,11 @@ test "a pair is saved as Fits as soon as she clears, and stays so when she's unp
 test "saved fits that break the rules are dropped" {
   tab = open_tab("/")
   fits = [(1, 0), (0, 2), (9, 0), (2, 0), (2, 1)].map(((inner, outer)) => upright(inner, outer))
-  var forged = Ledger {}
-  forged.batches[1] = Progress { fits, finds: fits }
-  tab.store(:local, "odd-dolls", json.encode(forged))
+  store_ledger(tab, ledger_of(1, Progress { fits, finds: fits }))
   tab.reload()
   expect listed_nests(tab) == ["Agata Cleo", "Bruna"] and score(tab) == ["2", "1"]
 
-  tab.store(:local, "odd-dolls", `{"current": 0}`)
+  store_text(tab, `{"current": 0}`)
   tab.reload()
   expect score(tab) == ["3", "1"]
 }
@@ -174,7 +166,7 @@ const saved_batch_10 = concat([
 test "nests that were saved in a cast batch are still there" {
   set_time_limit(120s)
   tab = open_tab("/")
-  tab.store(:local, "odd-dolls", saved_batch_10)
+  store_text(tab, saved_batch_10)
   tab.reload()
   expect listed_nests(tab)
     == ["Nadia Rosa Zoya", "Olga Sonya Wanda", "Petra Ulla Vera", "Queenie Tilda Yana"]
