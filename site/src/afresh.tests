@@ -5,8 +5,9 @@ import ./ledger { Progress }
 import ./notebook { Notebook }
 import ./packing { Pair }
 import ./player {
-  Reading, advice, angle, drag_over, listed_nests, open_batch, pack, pick, read_notebook,
-  read_open_notebook, score, start_afresh, try_entry, try_in,
+  Reading, advice, angle, drag_over, is_in_sight, listed_nests, open_batch, open_on_batch, pack,
+  pack_the_fewest, phone, pick, read_notebook, read_open_notebook, score, start_afresh, try_entry,
+  try_in,
 }
 import ./samples { yana_in_sonya }
 import ./stored { ledger_of, saved_ledger, saved_text, store_ledger, store_text }
@@ -37,21 +38,10 @@ test "however a find was saved, a fresh start wipes its mark and keeps it in the
 
 const question = css("dialog.confirm")
 
-fn open_on_batch(number: Int) -> BrowserTab {
-  tab = open_tab("/")
-  open_batch(tab, number)
-  tab
-}
-
 fn give_up_on_ines(tab: BrowserTab) {
   try_in(tab, "Ines", "Hana")
   tab.click("Hint")
   tab.click("Put back")
-}
-
-fn pack_the_fewest(tab: BrowserTab) {
-  tab.click("Show fewest")
-  tab.click("Pack them this way")
 }
 
 fn expect_asked(tab: BrowserTab, batch: Int, marks: Str) {
@@ -204,46 +194,39 @@ test "while the storage is full, a fresh start still holds in its own tab" {
     == Reading { untried: 5, marked: ["Ines in Hana: No way found"], allows: 4 }
 }
 
-fn is_in_sight(tab: BrowserTab, target: Str, height: F64 = 800.0) -> Bool {
-  box = tab.bounding_box(target)
-  box.x >= 0.0 and box.y >= 0.0 and box.x + box.width <= 390.0 and box.y + box.height <= height
-}
-
 test "on a phone, the keyboard alone starts afresh, and the whole question is in sight" {
   set_time_limit(180s)
-  tab = open_tab("/")
-  tab.resize(390, 800)
-  open_batch(tab, 8)
+  tab = open_on_batch(8, window: phone)
   pack_the_fewest(tab)
   for key in ["tab", "enter", "tab", "tab"] { tab.press(key) }
-  expect tab.is_focused("Start afresh") and is_in_sight(tab, "Start afresh")
+  expect tab.is_focused("Start afresh") and is_in_sight(tab, "Start afresh", phone)
 
   // Escape closes only the question, and so does a second Enter.
   for key in ["enter", "escape", "enter", "enter", "space"] { tab.press(key) }
   wait(1s)
   expect_asked(tab, 8, "8 marks")
   for part in [question, css("dialog.confirm h2"), css("dialog.confirm p"), "Yes, start afresh"] {
-    expect is_in_sight(tab, part)
+    expect is_in_sight(tab, part, phone)
   }
 
   for key in ["tab", "enter"] { tab.press(key) }
   wait(1s)
-  expect score(tab)[0] == "12" and tab.is_focused("Notebook") and is_in_sight(tab, css("#advice"))
+  expect score(tab)[0] == "12" and tab.is_focused("Notebook")
+  expect is_in_sight(tab, css("#advice"), phone)
   expect read_notebook(tab) == Reading { untried: 66, allows: 12 }
 }
 
 test "on a phone that was scrolled down to the slip, a fresh start brings the shelves into sight" {
   set_time_limit(180s)
-  tab = open_tab("/")
-  tab.resize(390, 500)
-  open_batch(tab, 8)
+  window = (390, 500)
+  tab = open_on_batch(8, window: window)
   pack_the_fewest(tab)
   tab.scroll_by(css("aside"), 0.0, 300.0)
   wait(1s)
-  expect not is_in_sight(tab, css("h1"))
+  expect not is_in_sight(tab, css("h1"), window)
   start_afresh(tab)
   wait(1s)
-  expect is_in_sight(tab, css("main"), height: 500.0)
+  expect is_in_sight(tab, css("main"), window)
 }
 
 test "another tab on the batch starts afresh too, with its bench and Undo cleared" {

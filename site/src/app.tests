@@ -1,5 +1,5 @@
 import test_tabs { css, open_tab, wait }
-import ./player { open_batch, score }
+import ./player { open_on_batch, score }
 
 with test_tabs
 
@@ -26,9 +26,7 @@ test "the help lists the keys, and the choice of sound is remembered" {
 
 test "on a phone, a new batch is all in view" {
   set_time_limit(120s)
-  tab = open_tab("/")
-  tab.resize(360, 700)
-  open_batch(tab, 4)
+  tab = open_on_batch(4, window: (360, 700))
   wait(1s)
   expect not tab.overflows_horizontally(css("html"))
   expect tab.bounding_box(css("main")).y == 0.0

@@ -1,9 +1,7 @@
 import test_tabs { css, open_tab, wait }
-import ./player { angle, pack, score, try_in }
+import ./player { angle, dial, pack, score, try_in }
 
 with test_tabs
-
-const dial = css("#bench svg")
 
 test "the ring turns her by as much as it's dragged, and so does the wheel" {
   tab = open_tab("/")

@@ -1,7 +1,7 @@
 import test_tabs { css, open_tab }
 import ./player {
-  Reading, advice, open_batch, pack, read_notebook, read_open_notebook, score, try_entry, try_in,
-  turn_until_clear, listed_nests,
+  Reading, advice, listed_nests, open_batch, open_on_batch, pack, read_notebook, read_open_notebook,
+  score, try_entry, try_in, turn_until_clear,
 }
 import ./stored { store_text }
 
@@ -9,8 +9,7 @@ with test_tabs
 
 test "the notebook starts empty, and neither Show fewest nor a hint on the shelves marks it" {
   set_time_limit(120s)
-  tab = open_tab("/")
-  open_batch(tab, 2)
+  tab = open_on_batch(2)
   expect read_notebook(tab) == Reading { untried: 6, allows: 4 }
   tab.click("Show fewest")
   tab.click("Back to the shelves")

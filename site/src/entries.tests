@@ -3,8 +3,8 @@ import test_tabs { BrowserTab, css, open_tab, wait }
 import ./batch { Batch }
 import ./ledger { Progress }
 import ./player {
-  Reading, advice, drag_over, listed_nests, open_batch, pack, read_notebook, read_open_notebook,
-  score, try_entry, try_in, turn_until_clear,
+  Reading, advice, drag_over, is_in_sight, listed_nests, open_on_batch, pack, pack_the_fewest,
+  phone, read_notebook, read_open_notebook, score, try_entry, try_in, turn_until_clear,
 }
 import ./samples { upright }
 import ./stored { ledger_of, store_ledger }
@@ -13,8 +13,7 @@ with test_tabs
 
 test "trying a pair changes no nest, and closing her up brings out the doll who was named" {
   set_time_limit(180s)
-  tab = open_tab("/")
-  open_batch(tab, 2)
+  tab = open_on_batch(2)
   pack(tab, "Juno", "Hana")
   expect read_notebook(tab).allows == 3
   try_entry(tab, "Juno", "Ines")
@@ -47,10 +46,8 @@ fn move_in(tab: BrowserTab, inner: Str, outer: Str) {
 
 test "she moves with all that she holds, even within her own nest, in one step for Undo" {
   set_time_limit(180s)
-  tab = open_tab("/")
-  open_batch(tab, 3)
-  tab.click("Show fewest")
-  tab.click("Pack them this way")
+  tab = open_on_batch(3)
+  pack_the_fewest(tab)
   nests: List<Text> = ["Olga Queenie Tilda", "Petra Rosa Sonya"]
   expect listed_nests(tab) == nests
   packed = ["Queenie in Olga", "Rosa in Petra", "Sonya in Rosa", "Tilda in Queenie"].map(
@@ -71,8 +68,7 @@ test "she moves with all that she holds, even within her own nest, in one step f
 
 test "a pair with no way found can be tried again, and is Fits for good if she clears" {
   set_time_limit(180s)
-  tab = open_tab("/")
-  open_batch(tab, 7)
+  tab = open_on_batch(7)
   try_in(tab, "Yana", "Sonya")
   tab.click("Hint")
   tab.click("Put back")
@@ -114,8 +110,7 @@ test "in a tab that slept, closing her up never brings out a doll who wasn't nam
 
 test "the arrow keys walk the chart, past the pairs that are packed" {
   set_time_limit(120s)
-  tab = open_tab("/")
-  open_batch(tab, 2)
+  tab = open_on_batch(2)
   pack(tab, "Juno", "Hana")
   tab.click("Notebook")
   tab.focus("Ines in Hana: Untried")
@@ -128,26 +123,15 @@ test "the arrow keys walk the chart, past the pairs that are packed" {
   }
 }
 
-fn open_batch_8_on_a_phone() -> BrowserTab {
-  tab = open_tab("/")
-  tab.resize(390, 800)
-  open_batch(tab, 8)
-  wait(1s)
-  tab
-}
-
-fn is_in_sight(tab: BrowserTab, target: Str) -> Bool {
-  box = tab.bounding_box(target)
-  box.x >= 0.0 and box.y >= 0.0 and box.x + box.width <= 390.0 and box.y + box.height <= 800.0
-}
-
 test "on a phone, each of 66 entries names its dolls, can be pressed, and is come back to" {
   set_time_limit(300s)
   inner = each(1..12)
   batch = Batch(8)
-  tab = open_batch_8_on_a_phone()
+  tab = open_on_batch(8, window: phone)
+  wait(1s)
   tab.click("Notebook")
-  expect is_in_sight(tab, css("dialog h2")) and not tab.overflows_horizontally(css("dialog"))
+  expect is_in_sight(tab, css("dialog h2"), phone)
+  expect not tab.overflows_horizontally(css("dialog"))
   expect tab.count(css(".entry")) == 66
   row = css("tbody tr:nth-child({inner}) th b")
   for outer in 0..inner {
@@ -161,16 +145,17 @@ test "on a phone, each of 66 entries names its dolls, can be pressed, and is com
     expect tab.attribute(css("#bench .open"), "data-name") == batch.name(outer)
     expect tab.attribute(css("#bench .guest .doll"), "data-name") == batch.name(inner)
     tab.click("Put back")
-    expect tab.is_focused(css(entry)) and is_in_sight(tab, css(entry))
+    expect tab.is_focused(css(entry)) and is_in_sight(tab, css(entry), phone)
     expect tab.texts(row) == [batch.name(inner)]
-      and is_in_sight(tab, row)
-      and is_in_sight(tab, "Close")
+      and is_in_sight(tab, row, phone)
+      and is_in_sight(tab, "Close", phone)
   }
 }
 
 test "with the keyboard alone, a pair is chosen in the notebook, put back and closed up" {
   set_time_limit(180s)
-  tab = open_batch_8_on_a_phone()
+  tab = open_on_batch(8, window: phone)
+  wait(1s)
   for _ in 0..40 {
     if not tab.is_focused("Notebook") { tab.press("tab") }
   }
@@ -180,19 +165,21 @@ test "with the keyboard alone, a pair is chosen in the notebook, put back and cl
   expect tab.is_focused("Katya in Zoya: Untried")
   for key in ["enter", "escape", "space"] { tab.press(key) }
   wait(1s)
-  expect tab.is_focused(css("#bench")) and is_in_sight(tab, css("#bench"))
+  expect tab.is_focused(css("#bench")) and is_in_sight(tab, css("#bench"), phone)
   tab.press("enter")
   expect score(tab)[0] == "11" and listed_nests(tab)[0] == "Zoya Katya"
 }
 
 test "on a phone that was scrolled down to the slip, an entry brings the whole bench into sight" {
   set_time_limit(180s)
-  tab = open_batch_8_on_a_phone()
-  tab.resize(390, each(800, 500))
+  tab = open_on_batch(8, window: phone)
+  wait(1s)
+  window = each(phone, (390, 500))
+  tab.resize(window.0, window.1)
   tab.scroll_by(css("aside"), 0.0, 300.0)
   wait(1s)
-  expect not is_in_sight(tab, css("h1"))
+  expect not is_in_sight(tab, css("h1"), window)
   try_entry(tab, "Agata", "Zoya")
   wait(1s)
-  expect is_in_sight(tab, css("#bench")) and is_in_sight(tab, "Put back")
+  expect is_in_sight(tab, css("#bench"), window) and is_in_sight(tab, "Put back", window)
 }

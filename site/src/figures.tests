@@ -1,6 +1,6 @@
-import test_tabs { BrowserTab, css, open_tab }
+import test_tabs { BrowserTab, css }
 import ./geometry { Point, clears }
-import ./player { drag_over, open_batch, pack }
+import ./player { angle, drag_over, open_batch, open_on_batch, pack }
 
 with test_tabs
 
@@ -24,8 +24,7 @@ fn drawn(tab: BrowserTab, selector: Str, attribute: Str) -> Text {
 
 test "each of the target's placements is drawn clear of the wall, at the angle that it gives" {
   set_time_limit(120s)
-  tab = open_tab("/")
-  open_batch(tab, 5)
+  tab = open_on_batch(5)
   tab.click("Show fewest")
   placements = tab.texts(css(".placements li"))
   expect placements.size == 6
@@ -52,8 +51,7 @@ test "each of the target's placements is drawn clear of the wall, at the angle t
 
 test "batch 8, packed as Show fewest has it, shows one face in each nest" {
   set_time_limit(120s)
-  tab = open_tab("/")
-  open_batch(tab, 8)
+  tab = open_on_batch(8)
   tab.click("Show fewest")
   expect tab.count(css(".crate .skin")) == 4
   tab.click("Pack them this way")
@@ -69,8 +67,7 @@ fn expect_plain_hollows(tab: BrowserTab, place: Str, count: Int) {
 
 test "wherever one doll is drawn in another, there's only a plain hollow behind her" {
   set_time_limit(180s)
-  tab = open_tab("/")
-  open_batch(tab, 3)
+  tab = open_on_batch(3)
   tab.click("Show fewest")
   expect_plain_hollows(tab, ".crate", 4)
   tab.click("Pack them this way")

@@ -1,29 +1,23 @@
 // What happens to a fit that the search missed. In batch 817 Rosa goes upright into Olga, which
 // brings the fewest found from 4 nests down to 3.
 import json
-import test_tabs { BrowserTab, css, open_tab, wait }
+import test_tabs { BrowserTab, css, wait }
 import ./ledger { Ledger, Progress }
 import ./packing { Fit }
 import ./player {
-  advice, drag_over, listed_nests, open_batch, pack, score, try_in, turn_until_clear,
+  advice, dial, drag_over, drag_ring, listed_nests, open_batch, open_on_batch, pack, score, try_in,
+  turn_until_clear,
 }
 import ./samples { rosa_in_olga, upright, yana_in_sonya }
 import ./stored { ledger_of, saved_ledger, store_ledger, store_text }
-import ./vector { Vec }
 
 with test_tabs
 
 const news_of_rosa = "Nobody knew that Rosa fits in Olga! You've lowered the fewest found."
 
-fn open_batch_817() -> BrowserTab {
-  tab = open_tab("/")
-  open_batch(tab, 817)
-  tab
-}
-
 test "a find lowers the target for good, and the page says so and shows the new placements" {
   set_time_limit(180s)
-  tab = open_batch_817()
+  tab = open_on_batch(817)
   expect score(tab) == ["9", "4"]
   try_in(tab, "Rosa", "Olga")
   expect advice(tab) == news_of_rosa
@@ -48,7 +42,7 @@ test "a find lowers the target for good, and the page says so and shows the new 
 
 test "a fit is found as soon as the bench shows her clear" {
   set_time_limit(180s)
-  tab = open_batch_817()
+  tab = open_on_batch(817)
   try_in(tab, "Rosa", "Olga")
   expect not tab.is_disabled("Close her up") and score(tab) == ["9", "3"]
   expect advice(tab) == news_of_rosa
@@ -63,7 +57,7 @@ test "a fit is found as soon as the bench shows her clear" {
 
 test "a find neither adds to Undo nor clears it, and is only news once" {
   set_time_limit(180s)
-  tab = open_batch_817()
+  tab = open_on_batch(817)
   pack(tab, "Ulla", "Mila")
   try_in(tab, "Rosa", "Olga")
   tab.click("Put back")
@@ -85,25 +79,12 @@ fn drop_rosa_askew(tab: BrowserTab) {
   expect tab.is_disabled("Close her up") and score(tab)[1] == "4"
 }
 
-const dial = css("#bench svg")
-
-fn drag_ring_through(tab: BrowserTab, turns: [F64]) {
-  tab.point_at(dial, 0.0, -114.0)
-  tab.pointer_down()
-  for degrees in turns {
-    spot = Vec.toward(degrees) * 114.0
-    tab.point_at(dial, spot.x, spot.y)
-  }
-
-  tab.pointer_up()
-}
-
 type Way = button | held_key | wheel | ring | ring_let_go_near | ring_dragged_past
 
 test "however she comes clear, the find is counted, saved and announced, and nothing else moves" {
   set_time_limit(300s)
   way = each(Way.all)
-  tab = open_batch_817()
+  tab = open_on_batch(817)
   drop_rosa_askew(tab)
   match way {
     :button => tab.click("Turn left")
@@ -113,10 +94,12 @@ test "however she comes clear, the find is counted, saved and announced, and not
       tab.key_up("left")
     }
     :wheel => for _ in 0..3 { tab.scroll_by(dial, 0.0, -100.0) }
-    :ring => drag_ring_through(tab, [-9.0, -10.0])
-    :ring_let_go_near => drag_ring_through(tab, [-5.0])
-    :ring_dragged_past => drag_ring_through(tab, [-10.0, -40.0])
+    :ring => drag_ring(tab, [-9.0, -10.0])
+    :ring_let_go_near => drag_ring(tab, [-5.0])
+    :ring_dragged_past => drag_ring(tab, [-10.0, -40.0])
   }
+
+  if way is :ring | :ring_let_go_near | :ring_dragged_past { tab.pointer_up() }
 
   // The news has to outlast the rest of the gesture, or nobody could read it.
   expect score(tab) == ["9", "3"] and advice(tab) == news_of_rosa and tab.is_disabled("Undo")
@@ -135,7 +118,7 @@ test "however she comes clear, the find is counted, saved and announced, and not
 
 test "a find that drops straight in is announced too" {
   set_time_limit(180s)
-  tab = open_batch_817()
+  tab = open_on_batch(817)
   drag_over(tab, 5, 2)
   tab.pointer_up()
   expect score(tab) == ["8", "3"] and advice(tab) == news_of_rosa
@@ -144,8 +127,7 @@ test "a find that drops straight in is announced too" {
 
 test "a find that doesn't lower the target is counted without any news" {
   set_time_limit(180s)
-  tab = open_tab("/")
-  open_batch(tab, 7)
+  tab = open_on_batch(7)
   try_in(tab, "Yana", "Sonya")
   expect turn_until_clear(tab)
   expect advice(tab) == "Yana clears Sonya's wall all the way round!"
@@ -161,14 +143,14 @@ fn saved_elsewhere() -> Ledger {
 
 test "another tab's find counts here, even if its nests are the same as these" {
   set_time_limit(180s)
-  tab = open_batch_817()
+  tab = open_on_batch(817)
   store_ledger(tab, saved_elsewhere())
   expect score(tab) == ["9", "3"]
 }
 
 test "a tab that slept through another's find and score doesn't erase them" {
   set_time_limit(180s)
-  tab = open_batch_817()
+  tab = open_on_batch(817)
   store_ledger(tab, saved_elsewhere(), is_heard: false)
   if each(true, false) {
     pack(tab, "Ulla", "Mila")
@@ -185,7 +167,7 @@ test "a tab that slept through another's find and score doesn't erase them" {
 
 test "a find that's made again after the browser's storage was cleared is kept" {
   set_time_limit(180s)
-  tab = open_batch_817()
+  tab = open_on_batch(817)
   pack(tab, "Rosa", "Olga")
   tab.click("Undo")
   store_text(tab, none, is_heard: false)
@@ -198,7 +180,7 @@ test "a find that's made again after the browser's storage was cleared is kept" 
 
 test "so is one that's only shown on the bench again" {
   set_time_limit(180s)
-  tab = open_batch_817()
+  tab = open_on_batch(817)
   try_in(tab, "Rosa", "Olga")
   tab.click("Put back")
   store_text(tab, none, is_heard: false)
@@ -208,7 +190,7 @@ test "so is one that's only shown on the bench again" {
 
 test "two tabs that find the same pair save it once, and keep their benches and Undo" {
   set_time_limit(180s)
-  tab = open_batch_817()
+  tab = open_on_batch(817)
   pack(tab, "Ulla", "Mila")
   drop_rosa_askew(tab)
 
@@ -223,7 +205,7 @@ test "two tabs that find the same pair save it once, and keep their benches and 
 
 test "a find counts while the storage is full" {
   set_time_limit(180s)
-  tab = open_batch_817()
+  tab = open_on_batch(817)
   tab.set_storage_full(true)
   try_in(tab, "Rosa", "Olga")
   expect score(tab) == ["9", "3"] and advice(tab) == news_of_rosa
@@ -251,8 +233,7 @@ fn batch_7_with(fits: [Fit], finds: [Fit]) -> Text {
 
 test "whatever is saved elsewhere, a tab has just the nests and the finds that are saved" {
   set_time_limit(300s)
-  tab = open_tab("/")
-  open_batch(tab, 7)
+  tab = open_on_batch(7)
   earlier = each(saves_of_batch_7())
   for later in saves_of_batch_7() {
     store_text(tab, earlier.text)

@@ -1,5 +1,5 @@
 import test_tabs { css, open_tab }
-import ./player { advice, angle, open_batch, pack, pick, score, try_in, turn_until_clear }
+import ./player { advice, angle, open_on_batch, pack, pick, score, try_in, turn_until_clear }
 
 with test_tabs
 
@@ -82,8 +82,7 @@ test "hints say who to take out, who to try, and then how she goes in" {
 }
 
 test "a hint on the bench owns up when no way is known" {
-  tab = open_tab("/")
-  open_batch(tab, 2)
+  tab = open_on_batch(2)
   try_in(tab, "Katya", "Ines")
   tab.click("Hint")
   expect advice(tab) == "Nobody has found a way to fit Katya in Ines."
@@ -93,8 +92,7 @@ test "a hint on the bench owns up when no way is known" {
 
 test "a hint that slides her into a fit doesn't say that there's none" {
   set_time_limit(120s)
-  tab = open_tab("/")
-  open_batch(tab, 817)
+  tab = open_on_batch(817)
   try_in(tab, "Rosa", "Olga")
   tab.press("d")
   expect tab.is_disabled("Close her up")
@@ -107,8 +105,7 @@ test "a hint that slides her into a fit doesn't say that there's none" {
 test "after a hint on the bench, the advice says that she fits just when she can be closed up" {
   set_time_limit(180s)
   (inner, outer) = each(("Agata", "Rosa"), ("Yana", "Sonya"), ("Tilda", "Rosa"))
-  tab = open_tab("/")
-  open_batch(tab, 7)
+  tab = open_on_batch(7)
   try_in(tab, inner, outer)
   expect turn_until_clear(tab) == (inner != "Tilda")
   for key in ["w", "a", "s", "d", "left", "right"] {

@@ -1,6 +1,6 @@
 // What happens when the page opens on a save that it can't read.
 import test_tabs { css, role }
-import ./player { pack, score }
+import ./player { lies_within, pack, score }
 import ./stored { open_on_save, saved_text, store_text }
 
 with test_tabs
@@ -43,8 +43,7 @@ test "the notice is in plain sight, and covers no doll" {
   tab = open_on_save("dolls")
   tab.resize(width, height)
   box = tab.bounding_box(role(:alert))
-  expect box.y >= 0.0 and box.y + box.height <= F64(height)
-  expect box.x >= 0.0 and box.x + box.width <= F64(width)
+  expect lies_within(box, (width, height))
   expect not tab.bounding_boxes(css(".nest")).any(nest => nest.overlaps(box))
 }
 

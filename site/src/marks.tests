@@ -1,13 +1,12 @@
 // How a pair gets its mark on the bench, and what the mark then does.
-import test_tabs { BrowserTab, css, open_tab, wait }
+import test_tabs { BrowserTab, css, open_tab }
 import ./ledger { Progress }
 import ./player {
-  Reading, advice, angle, drag_over, listed_nests, open_batch, pack, pick, read_notebook, try_in,
-  turn_until_clear,
+  Reading, advice, angle, dial, drag_over, drag_ring, listed_nests, open_on_batch, pack, pick,
+  read_notebook, try_in, turn_until_clear,
 }
 import ./samples { yana_in_sonya }
 import ./stored { ledger_of, store_ledger }
-import ./vector { Vec }
 
 with test_tabs
 
@@ -39,8 +38,7 @@ const no_way_for_ines = "Ines is stuck. No way was found to fit her in Hana."
 
 test "only a whole turn in one visit marks a pair No way found" {
   set_time_limit(180s)
-  tab = open_tab("/")
-  open_batch(tab, 2)
+  tab = open_on_batch(2)
   try_in(tab, "Ines", "Hana")
   for button in ["Turn right", "Turn left", "Turn right"] { click_times(tab, button, 12) }
   tab.click("Put back")
@@ -71,8 +69,7 @@ fn tags(tab: BrowserTab) -> List<Text> {
 
 test "while a doll is chosen or carried, each other nest shows her mark for its innermost doll" {
   set_time_limit(180s)
-  tab = open_tab("/")
-  open_batch(tab, 2)
+  tab = open_on_batch(2)
   for outer in ["Hana", "Ines"] {
     try_in(tab, "Katya", outer)
     tab.click("Hint")
@@ -99,26 +96,17 @@ test "while a doll is chosen or carried, each other nest shows her mark for its 
   expect tags(tab) == ["No way found", "No way found", "", ""]
 }
 
-const dial = css("#bench svg")
-
-// Takes hold of the ring at its top, and drags it by equal jumps without letting go.
-fn drag_ring(tab: BrowserTab, jumps: Int, degrees: F64) {
-  wait(1s)
-  tab.point_at(dial, 0.0, -114.0)
-  tab.pointer_down()
-  for jump in 1..=jumps {
-    spot = Vec.toward(F64(jump) * degrees) * 114.0
-    tab.point_at(dial, spot.x, spot.y)
-  }
+// The bearings that a drag lands on, if each of its jumps is this many degrees.
+fn jumps_of(degrees: F64, count: Size) -> List<F64> {
+  List.filled_by(count, jump => F64(jump + 1) * degrees)
 }
 
 test "the buttons, the keys, the wheel and the ring add up to a whole turn, in both directions" {
   set_time_limit(180s)
-  tab = open_tab("/")
-  open_batch(tab, 2)
+  tab = open_on_batch(2)
   try_in(tab, "Ines", "Hana")
   click_times(tab, "Turn right", 2)
-  drag_ring(tab, 4, -80.0)
+  drag_ring(tab, jumps_of(-80.0, 4))
   tab.pointer_up()
   tab.click("Turn left")
   for _ in 0..3 { tab.scroll_by(dial, 0.0, -100.0) }
@@ -130,21 +118,20 @@ test "the buttons, the keys, the wheel and the ring add up to a whole turn, in b
 
 test "a fast drag once round the ring settles a pair either way" {
   set_time_limit(180s)
-  (jumps, degrees) = each((8, 45.0), (3, -120.0))
-  tab = open_tab("/")
-  open_batch(tab, 4)
+  whole_turn = each(jumps_of(45.0, 8), jumps_of(-120.0, 3))
+  tab = open_on_batch(4)
   try_in(tab, "Zoya", "Wanda")
-  drag_ring(tab, jumps, degrees)
+  drag_ring(tab, whole_turn)
   tab.pointer_up()
   expect advice(tab) == "Zoya clears Wanda's wall all the way round!"
 
   // She's then free to be turned away again.
-  drag_ring(tab, 1, 90.0)
+  drag_ring(tab, [90.0])
   tab.pointer_up()
   expect advice(tab) == "Zoya is stuck where she's edged in red. Turn the ring."
   tab.click("Put back")
   try_in(tab, "Wanda", "Vera")
-  drag_ring(tab, jumps, degrees)
+  drag_ring(tab, whole_turn)
   tab.pointer_up()
   expect advice(tab) == "Wanda is stuck. No way was found to fit her in Vera."
   expect read_notebook(tab).marked == ["Wanda in Vera: No way found", "Zoya in Wanda: Fits"]
@@ -152,8 +139,7 @@ test "a fast drag once round the ring settles a pair either way" {
 
 test "a hint on the bench marks the pair either way, and leaves Undo alone" {
   set_time_limit(180s)
-  tab = open_tab("/")
-  open_batch(tab, 2)
+  tab = open_on_batch(2)
   pack(tab, "Juno", "Hana")
   try_in(tab, "Katya", "Ines")
   tab.click("Hint")
@@ -169,11 +155,10 @@ test "a hint on the bench marks the pair either way, and leaves Undo alone" {
 test "when a tab would say that there's no way, another tab's fit wins, even if this one slept" {
   set_time_limit(300s)
   (is_heard, is_hint) = (each(true, false), each(true, false))
-  tab = open_tab("/")
-  open_batch(tab, 7)
+  tab = open_on_batch(7)
   try_in(tab, "Yana", "Sonya")
   if not is_hint {
-    drag_ring(tab, 7, -50.0)
+    drag_ring(tab, jumps_of(-50.0, 7))
     tab.pointer_up()
   }
 
@@ -192,8 +177,7 @@ test "when a tab would say that there's no way, another tab's fit wins, even if 
 
 test "two tabs that mark pairs at once keep each other's marks, and their own benches and Undo" {
   set_time_limit(180s)
-  (first, second) = (open_tab("/"), open_tab("/"))
-  for tab in [first, second] { open_batch(tab, 2) }
+  (first, second) = (open_on_batch(2), open_on_batch(2))
   pack(first, "Juno", "Ines")
   try_in(first, "Ines", "Hana")
   try_in(second, "Katya", "Hana")

@@ -1,9 +1,10 @@
 // The handlers stand between the proved rules and the player, and have no claims. So this plays
 // the largest batch in two tabs, and compares what both of them show with plain lists of nests.
-import test_tabs { BrowserTab, css, open_tab }
+import test_tabs { BrowserTab, css }
 import ./batch { Batch }
 import ./player {
-  Reading, listed_nests, open_batch, read_notebook, score, start_afresh, try_entry, try_in,
+  Reading, listed_nests, mark_by_hint, open_on_batch, read_notebook, score, start_afresh, try_entry,
+  try_in,
 }
 
 with test_tabs
@@ -87,8 +88,7 @@ fn expect_shown(tab: BrowserTab, batch: Batch, nests: Nests) {
 
 fn play(moves: [Move]) {
   batch = Batch(8)
-  tabs = [open_tab("/"), open_tab("/")]
-  for tab in tabs { open_batch(tab, 8) }
+  tabs = [open_on_batch(8), open_on_batch(8)]
 
   apart: Nests = List.filled_by(12, doll => [doll])
   var nests = copy apart, earlier = List<Nests>(), in_use = 0
@@ -115,10 +115,7 @@ fn play(moves: [Move]) {
         fits.push((inner, outer))
       }
       :give_up(inner, outer) => {
-        try_entry(tab, batch.name(inner), batch.name(outer))
-        tab.click("Hint")
-        tab.click("Put back")
-        tab.click("Close")
+        mark_by_hint(tab, batch.name(inner), batch.name(outer))
         no_way.push((inner, outer))
       }
       :read_notebooks => {

@@ -1,7 +1,7 @@
 import random
 import test_tabs { BrowserTab, css, open_tab, wait }
 import ./ledger { Ledger, Progress }
-import ./player { listed_nests, open_batch, pack, score, try_in }
+import ./player { listed_nests, open_batch, open_on_batch, pack, pack_the_fewest, score, try_in }
 import ./stored { store_ledger }
 
 with test_tabs
@@ -24,8 +24,7 @@ test "a number that isn't a batch's can't be opened" {
 
 test "a freshly cast batch comes with a packing that meets its target" {
   set_time_limit(120s)
-  tab = open_tab("/")
-  open_batch(tab, 9)
+  tab = open_on_batch(9)
   expect tab.texts(css(".eyebrow")) == ["Batch 9 · 9 dolls"] and score(tab) == ["9", "3"]
   tab.click("Show fewest")
   expect tab.count(css(".crate li")) == 3 and tab.count(css(".crate .doll")) == 9
@@ -37,16 +36,14 @@ test "a freshly cast batch comes with a packing that meets its target" {
 fn others_listed(tab: BrowserTab) -> List<Text> { tab.texts(css(".order"))[8..] }
 
 fn send_the_fewest(tab: BrowserTab) {
-  tab.click("Show fewest")
-  tab.click("Pack them this way")
+  pack_the_fewest(tab)
   tab.click("Send them off")
   tab.click("Back to the shelves")
 }
 
 test "cast batches that were sent are listed in order, and pressing one opens it" {
   set_time_limit(180s)
-  tab = open_tab("/")
-  open_batch(tab, 10)
+  tab = open_on_batch(10)
   tab.click("Send off 12 nests")
   tab.click("Keep packing")
   open_batch(tab, 9)
@@ -61,8 +58,7 @@ test "cast batches that were sent are listed in order, and pressing one opens it
 
 test "a star is lost when a find lowers the target" {
   set_time_limit(180s)
-  tab = open_tab("/")
-  open_batch(tab, 817)
+  tab = open_on_batch(817)
   send_the_fewest(tab)
   tab.click("Batches")
   expect others_listed(tab) == ["Batch 817 sent in 4 ★"]
@@ -134,10 +130,9 @@ test "the field for a number stays in sight and before the list, with hundreds l
 
 test "choosing the batch that a tab is on counts as opening it, and leaves its nests and Undo alone" {
   set_time_limit(120s)
-  first = open_tab("/")
-  open_batch(first, 2)
+  first = open_on_batch(2)
   pack(first, "Juno", "Hana")
-  open_batch(open_tab("/"), 3)
+  _ = open_on_batch(3)
   if each(true, false) {
     first.click("Batches")
     first.click(css(".order:nth-child(2)"))

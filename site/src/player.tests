@@ -1,5 +1,27 @@
 // Things that a player does and reads, for the page's tests.
-import test_tabs { BrowserTab, css }
+import test_tabs { BoundingBox, BrowserTab, css, open_tab, wait }
+import ./vector { Vec }
+
+// A window's width and height.
+pub type WindowSize = (Int, Int)
+
+pub const phone: WindowSize = (390, 800)
+
+pub fn open_on_batch(number: Int, window: WindowSize? = none) -> BrowserTab {
+  tab = open_tab("/")
+  if window is some((width, height)) { tab.resize(width, height) }
+  open_batch(tab, number)
+  tab
+}
+
+pub fn lies_within(box: BoundingBox, window: WindowSize) -> Bool {
+  (right, bottom) = (box.x + box.width, box.y + box.height)
+  box.x >= 0.0 and box.y >= 0.0 and right <= F64(window.0) and bottom <= F64(window.1)
+}
+
+pub fn is_in_sight(tab: BrowserTab, target: Str, window: WindowSize) -> Bool {
+  lies_within(tab.bounding_box(target), window)
+}
 
 pub fn pick(tab: BrowserTab, name: Str) { tab.click(css("#shelves [aria-label^={name}]")) }
 
@@ -26,6 +48,20 @@ pub fn drag_over(tab: BrowserTab, inner: Int, outer: Int) {
   hover_over(tab, outer)
 }
 
+pub const dial = css("#bench svg")
+
+// Takes hold of the ring at its top, and drags it to each of these bearings without letting go.
+pub fn drag_ring(tab: BrowserTab, bearings: [F64]) {
+  // The bench grows into place as it arrives.
+  wait(1s)
+  tab.point_at(dial, 0.0, -114.0)
+  tab.pointer_down()
+  for degrees in bearings {
+    spot = Vec.toward(degrees) * 114.0
+    tab.point_at(dial, spot.x, spot.y)
+  }
+}
+
 // Returns false if she went all the way round without fitting.
 pub fn turn_until_clear(tab: BrowserTab, button: Str = "Turn right") -> Bool {
   for _ in 0..24 {
@@ -40,6 +76,10 @@ pub fn pack(tab: BrowserTab, inner: Str, outer: Str) {
   try_in(tab, inner, outer)
   expect turn_until_clear(tab)
   tab.click("Close her up")
+}
+
+pub fn pack_the_fewest(tab: BrowserTab) {
+  for button in ["Show fewest", "Pack them this way"] { tab.click(button) }
 }
 
 // The player's nests, and then the fewest found.
@@ -90,6 +130,17 @@ pub fn read_notebook(tab: BrowserTab) -> Reading {
 pub fn try_entry(tab: BrowserTab, inner: Str, outer: Str) {
   tab.click("Notebook")
   tab.click(css(".entry[aria-label^='{inner} in {outer}:']"))
+}
+
+// Hint marks the pair either way.
+pub fn mark_by_hint(tab: BrowserTab, inner: Str, outer: Str) {
+  try_entry(tab, inner, outer)
+  for button in ["Hint", "Put back", "Close"] { tab.click(button) }
+}
+
+pub fn pack_by_hint(tab: BrowserTab, inner: Str, outer: Str) {
+  try_entry(tab, inner, outer)
+  for button in ["Hint", "Close her up"] { tab.click(button) }
 }
 
 pub fn start_afresh(tab: BrowserTab) {

@@ -2,7 +2,7 @@ import test_tabs { BrowserTab, css, open_tab }
 import ./doll { Pose }
 import ./ledger { Progress }
 import ./packing { Fit }
-import ./player { open_batch, pack, score, try_in, turn_until_clear }
+import ./player { angle, open_on_batch, pack, pack_the_fewest, score, try_in, turn_until_clear }
 import ./samples { cleo_in_bruna }
 import ./stored { ledger_of, store_ledger }
 
@@ -10,8 +10,7 @@ with test_tabs
 
 test "the obvious pairing strands a doll, and the receipt says what it cost" {
   set_time_limit(120s)
-  tab = open_tab("/")
-  open_batch(tab, 2)
+  tab = open_on_batch(2)
   pack(tab, "Juno", "Hana")
   try_in(tab, "Katya", "Ines")
   expect not turn_until_clear(tab)
@@ -37,8 +36,7 @@ test "the order book keeps each batch's best, with a star only for the fewest" {
   tab = open_tab("/")
   tab.click("Send off 3 nests")
   tab.click("Next batch")
-  tab.click("Show fewest")
-  tab.click("Pack them this way")
+  pack_the_fewest(tab)
   tab.click("Send off 2 nests")
   tab.click("Back to the shelves")
   tab.click("Unpack all")
@@ -52,8 +50,7 @@ test "the order book keeps each batch's best, with a star only for the fewest" {
 test "a receipt isn't stamped for nests that another tab packed afterward" {
   (sender, other) = (open_tab("/"), open_tab("/"))
   sender.click("Send off 3 nests")
-  other.click("Show fewest")
-  other.click("Pack them this way")
+  pack_the_fewest(other)
   expect sender.texts(css("dialog h2, .stamp")) == ["3 dolls sent in 3 nests", "Rattles a bit"]
 }
 

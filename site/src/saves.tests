@@ -1,7 +1,10 @@
 // A tab reads its own copy of the storage, which falls behind while it's busy. So here each tab is
 // in a browser of its own, and hears of the other's writes only when the test says so.
 import test_tabs { BrowserTab, TabStorageArea, css, open_blank_tab, open_tab, wait }
-import ./player { Reading, listed_nests, open_batch, read_notebook, score, start_afresh, try_entry }
+import ./player {
+  Reading, listed_nests, mark_by_hint, open_batch, pack, pack_by_hint, read_notebook, score,
+  start_afresh, try_entry,
+}
 import ./stored { journal_prefix, save_key, saved_ledger, store_text }
 
 with test_tabs
@@ -45,24 +48,14 @@ fn open_with_storage(texts: Texts, browser: Str) -> BrowserTab {
   tab
 }
 
-fn ask_the_way(tab: BrowserTab, inner: Str, outer: Str) {
-  try_entry(tab, inner, outer)
-  for button in ["Hint", "Put back", "Close"] { tab.click(button) }
-}
-
-fn pack(tab: BrowserTab, inner: Str, outer: Str) {
-  try_entry(tab, inner, outer)
-  for button in ["Hint", "Close her up"] { tab.click(button) }
-}
-
 // Batch 2 has a nest and a dead end. A sound, or a press on the shelves, would move the test to
 // Chromium, where it's much slower.
 fn open_on_a_nest() -> BrowserTab {
   tab = open_tab("/")
   tab.click("Turn sound off")
   open_batch(tab, 2)
-  pack(tab, "Juno", "Ines")
-  ask_the_way(tab, "Ines", "Hana")
+  pack_by_hint(tab, "Juno", "Ines")
+  mark_by_hint(tab, "Ines", "Hana")
   tab
 }
 
@@ -71,10 +64,10 @@ type Move = send | pack | take_out | mark_fit | mark_dead_end | start_afresh | o
 fn make(tab: BrowserTab, move: Move) {
   match move {
     :send => for button in ["Send off 3 nests", "Keep packing"] { tab.click(button) }
-    :pack => pack(tab, "Katya", "Hana")
+    :pack => pack_by_hint(tab, "Katya", "Hana")
     :take_out => tab.click("Take out Juno")
-    :mark_fit => ask_the_way(tab, "Juno", "Hana")
-    :mark_dead_end => ask_the_way(tab, "Katya", "Juno")
+    :mark_fit => mark_by_hint(tab, "Juno", "Hana")
+    :mark_dead_end => mark_by_hint(tab, "Katya", "Juno")
     :start_afresh => start_afresh(tab)
     :open => open_batch(tab, 3)
   }
@@ -138,7 +131,7 @@ test "a tab that's written over keeps its nests in order, and so its Undo and it
     tab,
     busy => open_batch(busy, 3),
     () => {
-      pack(tab, "Katya", "Hana")
+      pack_by_hint(tab, "Katya", "Hana")
       for button in ["Take out Juno", "Undo"] { tab.click(button) }
       try_entry(tab, "Ines", "Hana")
     },
@@ -152,7 +145,11 @@ test "a tab that's written over keeps its nests in order, and so its Undo and it
 test "a busy tab never brings out a doll whom it couldn't name, and keeps its mark" {
   set_time_limit(120s)
   tab = open_on_a_nest()
-  in_a_busy_tab(tab, busy => pack(busy, "Juno", "Hana"), () => pack(tab, "Katya", "Hana"))
+  in_a_busy_tab(
+    tab,
+    busy => pack_by_hint(busy, "Juno", "Hana"),
+    () => pack_by_hint(tab, "Katya", "Hana"),
+  )
   expect listed_nests(tab) == ["Hana Katya", "Ines", "Juno"]
   expect read_notebook(tab).marked.has("Juno in Hana: Fits")
 }
@@ -161,7 +158,7 @@ test "a busy tab that packs a pair brings back no wiped mark" {
   set_time_limit(120s)
   tab = open_on_a_nest()
   tab.click("Take out Juno")
-  in_a_busy_tab(tab, busy => pack(busy, "Juno", "Ines"), () => start_afresh(tab))
+  in_a_busy_tab(tab, busy => pack_by_hint(busy, "Juno", "Ines"), () => start_afresh(tab))
   expect score(tab) == ["4", "2"] and read_notebook(tab) == Reading { untried: 6, allows: 4 }
 }
 

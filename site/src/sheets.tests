@@ -1,5 +1,5 @@
 import test_tabs { BrowserTab, css, open_tab, wait }
-import ./player { open_batch }
+import ./player { open_on_batch, phone }
 
 with test_tabs
 
@@ -11,9 +11,7 @@ fn heading_inset(tab: BrowserTab) -> F64 {
 
 test "on a phone, Show fewest opens with its heading in sight" {
   set_time_limit(180s)
-  tab = open_tab("/")
-  tab.resize(390, 800)
-  open_batch(tab, 9998)
+  tab = open_on_batch(9998, window: phone)
   tab.click("Show fewest")
   expect tab.texts(css("dialog h2")) == ["The fewest found: 4 nests"]
   expect heading_inset(tab) >= 0.0
@@ -21,10 +19,7 @@ test "on a phone, Show fewest opens with its heading in sight" {
 
 test "every dialog opens at its top, even in a window that's too short for it" {
   set_time_limit(300s)
-  (width, height) = each((390, 500), (800, 390), (320, 240))
-  tab = open_tab("/")
-  tab.resize(width, height)
-  open_batch(tab, 8)
+  tab = open_on_batch(8, window: each((390, 500), (800, 390), (320, 240)))
   for button in [
     "How to play", "Batches", "Notebook", "Show fewest", "Send off 12 nests", "Show me how",
   ] {

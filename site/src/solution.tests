@@ -1,5 +1,5 @@
 import test_tabs { css, open_tab }
-import ./player { listed_nests, open_batch, pack, score }
+import ./player { listed_nests, open_on_batch, pack, pack_the_fewest, score }
 
 with test_tabs
 
@@ -17,11 +17,7 @@ test "looking at the fewest leaves the player's nests alone" {
 
 test "the fewest can be taken over, and undone in one step however often it's taken" {
   tab = open_tab("/")
-  for _ in 0..2 {
-    tab.click("Show fewest")
-    tab.click("Pack them this way")
-  }
-
+  for _ in 0..2 { pack_the_fewest(tab) }
   expect score(tab) == ["1", "1"]
   tab.click("Undo")
   expect score(tab) == ["3", "1"]
@@ -30,8 +26,7 @@ test "the fewest can be taken over, and undone in one step however often it's ta
 // The search happens to miss this pair, which only just fits.
 test "a pair that the player finds is still counted after it's unpacked and the page is reloaded" {
   set_time_limit(180s)
-  tab = open_tab("/")
-  open_batch(tab, 7)
+  tab = open_on_batch(7)
   tab.click("Show fewest")
   expect tab.has_text(css("dialog p"), "the 21 pairs")
   tab.click("Back to the shelves")

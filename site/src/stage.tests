@@ -1,6 +1,6 @@
 import test_tabs { BrowserTab, css, open_tab }
 import ./player {
-  advice, angle, drag_over, hover_over, listed_nests, middle_of, open_batch, pack, pick, score,
+  advice, angle, drag_over, hover_over, listed_nests, middle_of, open_on_batch, pack, pick, score,
   whole_page,
 }
 
@@ -55,8 +55,7 @@ test "a touch that's interrupted drops nobody in, but one that's lifted does" {
 
 test "turning the screen during a drag doesn't swap the doll who's carried" {
   set_time_limit(120s)
-  tab = open_tab("/")
-  open_batch(tab, 8)
+  tab = open_on_batch(8)
   drag_over(tab, 11, 0)
   expect advice(tab) == "Drop Katya on a larger doll."
   tab.resize(800, 1280)
@@ -67,8 +66,7 @@ test "turning the screen during a drag doesn't swap the doll who's carried" {
 test "whoever is picked up stays under the pointer as the shelves are rearranged" {
   set_time_limit(180s)
   doll = each(1, 4, 7, 11)
-  tab = open_tab("/")
-  open_batch(tab, 8)
+  tab = open_on_batch(8)
   name = tab.name_of(css("#nest-{doll}"))
   drag_over(tab, doll, 0)
   for (width, height) in [(800, 1280), (390, 800), (800, 390), (1600, 600)] {

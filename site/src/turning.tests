@@ -1,11 +1,11 @@
 // A pair that the page knows to fit can be fitted by turning alone.
 import random
-import test_tabs { css, open_tab, wait }
+import test_tabs { css }
 import ./batch { Batch, BatchNumber, last_batch }
 import ./doll { Angle, Pose }
 import ./fitting { Fitting }
 import ./packing { Dolls, Fit }
-import ./player { open_batch, score, try_in, turn_until_clear }
+import ./player { angle, drag_ring, open_on_batch, score, try_in, turn_until_clear }
 import ./search { find_fits }
 import ./vector { Vec }
 
@@ -18,8 +18,7 @@ test "a whole turn stops at the tight fits that the target needs" with test_tabs
     (129, "Edda", "Agata", "Turn right"),
     (148, "Mila", "Ines", "Turn left"),
   )
-  tab = open_tab("/")
-  open_batch(tab, number)
+  tab = open_on_batch(number)
   apart = tab.count(css(".nests li"))
   try_in(tab, inner, outer)
   expect turn_until_clear(tab, button: button)
@@ -87,15 +86,9 @@ test "letting go of the ring four degrees from a tight fit clears her" with test
   set_time_limit(120s)
   known = find_fits(Batch(100).dolls.value).first_where(fit => fit.inner == 9 and fit.outer == 2)
     else panic("Cleo fits in Ulla")
-  tab = open_tab("/")
-  open_batch(tab, 100)
+  tab = open_on_batch(100)
   try_in(tab, "Cleo", "Ulla")
-  wait(1s)
-  dial = css("#bench svg")
-  end = Vec.toward(F64(known.pose.angle + each(-4, 4))) * 114.0
-  tab.point_at(dial, 0.0, -114.0)
-  tab.pointer_down()
-  tab.point_at(dial, end.x, end.y)
+  drag_ring(tab, [F64(known.pose.angle + each(-4, 4))])
   expect tab.is_disabled("Close her up")
   tab.pointer_up()
   expect not tab.is_disabled("Close her up")

@@ -1,6 +1,9 @@
 // The words and the bench, in small windows.
-import test_tabs { BoundingBox, BrowserTab, css, open_tab, wait }
-import ./player { advice, open_batch, pack, pick, score, try_entry, try_in, turn_until_clear }
+import test_tabs { BoundingBox, BrowserTab, css, wait }
+import ./player {
+  WindowSize, advice, lies_within, open_on_batch, pack, pack_the_fewest, pick, score, try_entry,
+  try_in, turn_until_clear,
+}
 
 with test_tabs
 
@@ -12,7 +15,7 @@ fn ring_of(tab: BrowserTab) -> BoundingBox {
   BoundingBox { x: felt.x - rim, y: felt.y - rim, width: size, height: size }
 }
 
-fn expect_in_sight(tab: BrowserTab, window: (Int, Int)) {
+fn expect_in_sight(tab: BrowserTab, window: WindowSize) {
   wait(1s)
   words = tab.bounding_box(css("#advice"))
 
@@ -30,23 +33,15 @@ fn expect_in_sight(tab: BrowserTab, window: (Int, Int)) {
 
   parts = [words, dolls, tab.bounding_box(css(".score"))] + boxes
   for i, box in parts {
-    expect box.x >= 0.0 and box.x + box.width <= F64(window.0)
-    expect box.y >= 0.0 and box.y + box.height <= F64(window.1)
+    expect lies_within(box, window)
     expect not parts[..i].any(other => other.overlaps(box))
   }
-}
-
-fn open_in(window: (Int, Int), batch: Int) -> BrowserTab {
-  tab = open_tab("/")
-  tab.resize(window.0, window.1)
-  open_batch(tab, batch)
-  tab
 }
 
 test "in a small window, the bench says in plain sight who will come out" {
   set_time_limit(120s)
   window = each((360, 512), (375, 500), (412, 430), (320, 454), (568, 320), (932, 430))
-  tab = open_in(window, 2)
+  tab = open_on_batch(2, window: window)
   pack(tab, "Juno", "Hana")
   try_entry(tab, "Katya", "Hana")
   for _ in 0..2 {
@@ -59,7 +54,7 @@ test "in a small window, the bench says in plain sight who will come out" {
 test "so it does when it has news too" {
   set_time_limit(180s)
   window = each((320, 454), (568, 320))
-  tab = open_in(window, 817)
+  tab = open_on_batch(817, window: window)
   pack(tab, "Ulla", "Olga")
   try_entry(tab, "Rosa", "Olga")
   expect advice(tab)
@@ -70,7 +65,7 @@ test "so it does when it has news too" {
 }
 
 // These are the smallest, and those on each side of every size where the layout changes.
-const windows: List<(Int, Int)> = [
+const windows: List<WindowSize> = [
   (320, 430), (320, 520), (320, 521), (567, 430), (568, 320), (568, 520), (568, 521), (860, 320),
   (860, 521), (861, 320), (861, 520), (861, 521), (1920, 320), (1280, 800),
 ]
@@ -85,7 +80,7 @@ fn bring_up(tab: BrowserTab, words: Words) {
     :refusal => try_in(tab, "Queenie", "Olga")
     :hint => tab.click("Hint")
     :target => {
-      for button in ["Show fewest", "Pack them this way"] { tab.click(button) }
+      pack_the_fewest(tab)
       tab.scroll_by(css(".tools"), 0.0, -5000.0)
     }
     :stuck => try_entry(tab, "Queenie", "Olga")
@@ -99,7 +94,7 @@ fn bring_up(tab: BrowserTab, words: Words) {
 
 test "every kind of advice is in sight, with the dolls and the buttons, in every kind of window" {
   set_time_limit(180s)
-  tab = open_in(windows[0], 817)
+  tab = open_on_batch(817, window: windows[0])
   pack(tab, "Ulla", "Olga")
   bring_up(tab, each(Words.all))
   for window in windows {
@@ -111,7 +106,7 @@ test "every kind of advice is in sight, with the dolls and the buttons, in every
 test "a doll who's tried on a page that's scrolled down brings the whole bench into sight" {
   set_time_limit(120s)
   window = each((320, 430), (568, 320))
-  tab = open_in(window, 2)
+  tab = open_on_batch(2, window: window)
   tab.scroll_by(css("#shelves"), 0.0, 110.0)
   wait(1s)
   expect tab.bounding_box(css("main")).y < -100.0
@@ -121,7 +116,7 @@ test "a doll who's tried on a page that's scrolled down brings the whole bench i
 
 test "the buttons don't move when she clears, so a tap that's meant to turn her can't close her up" {
   set_time_limit(120s)
-  tab = open_in(each((320, 430), (568, 320), (1280, 800)), 2)
+  tab = open_on_batch(2, window: each((320, 430), (568, 320), (1280, 800)))
   try_entry(tab, "Juno", "Ines")
   wait(1s)
   before = tab.bounding_boxes(css("main footer button"))
