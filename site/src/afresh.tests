@@ -14,28 +14,6 @@ import ./stored { ledger_of, saved_ledger, saved_text, store_ledger, store_text 
 
 with test_tabs
 
-test "however a find was saved, a fresh start wipes its mark and keeps it in the target" {
-  set_time_limit(120s)
-  batch = Batch(7)
-  saved = each(
-    Progress { finds: [yana_in_sonya] },
-    Progress { fits: [yana_in_sonya] },
-    Progress {
-      notebook: Notebook { fits: [yana_in_sonya], dead_ends: [Pair { inner: 1, outer: 0 }] },
-    },
-  )
-
-  var ledger = ledger_of(7, Progress { ..saved, fewest: 3, best_sent: 4 })
-  expect ledger.resume(batch).mark(yana_in_sonya.pair()) == :fits
-  ledger.start_afresh(batch)
-  expect ledger.progress(7)
-    == Progress { finds: [yana_in_sonya], fewest: 3, best_sent: 4, fresh_starts: 1 }
-
-  game = ledger.resume(batch)
-  expect game.notebook == Notebook {} and game.packing.nest_count() == 9
-  expect game.target.known.size == 22
-}
-
 const question = css("dialog.confirm")
 
 fn give_up_on_ines(tab: BrowserTab) {

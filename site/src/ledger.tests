@@ -1,59 +1,52 @@
-// What happens when the page opens on a save that it can't read.
-import test_tabs { css, role }
-import ./player { lies_within, pack, score }
-import ./stored { open_on_save, saved_text, store_text }
+import ./doll { Pose }
+import ./samples { rosa_in_olga, yana_in_sonya }
+import ./stored { ledger_of }
 
-with test_tabs
+// In batch 2, Katya (3) fits in Hana (0), and Juno (2) in Hana and Ines (1). Nothing else fits.
+test "a save's marks are believed only where they're true" {
+  batch = Batch(2)
+  known = Ledger {}.resume(batch).target.known
+  expect known.map(fit => (fit.inner, fit.outer)) == [(2, 0), (3, 0), (2, 1)]
 
-const notice =
-  "Your saved progress couldn't be read, so your packing, marks and best scores are gone."
-
-test "the page says that a save couldn't be read, keeps its text, and can be played and saved" {
-  set_time_limit(120s)
-  cut_short = `{"current":3,"batches":`
-  tab = open_on_save(cut_short)
-  expect tab.texts(css(".eyebrow")) == ["Batch 1 · 3 dolls"] and score(tab) == ["3", "1"]
-  expect tab.texts(role(:alert)) == [notice]
-  expect saved_text(tab) == cut_short
-  pack(tab, "Cleo", "Bruna")
-  tab.reload()
-  expect score(tab) == ["2", "1"] and not tab.is_visible(notice)
-  expect tab.stored(:local, "odd-dolls.unread") == cut_short
-}
-
-const whole_save = `{"current":2,"batches":[[2,{"fits":[],"finds":[],"fewest":2,"best_sent":3}]]}`
-
-test "a save either comes back or gets the notice, and a first visit gets none" {
-  set_time_limit(180s)
-  cut_short = List.filled_by(8, i => Text(whole_save[..i * 11]))
-  wrong = ["null", "[]", "dolls", `{"current":0}`, whole_save.replace("3", `"three"`)]
-  tab = open_on_save(none)
-  expect not tab.is_visible(notice)
-  for text in cut_short + wrong + [whole_save] {
-    store_text(tab, text)
-    tab.reload()
-    expect tab.is_visible(notice) == (text != whole_save)
-    expect score(tab) == if text == whole_save { ["4", "2"] } else { ["3", "1"] }
+  var pairs = List<Pair>()
+  for inner in -1..=4 {
+    for outer in -1..=4 { pairs.push(Pair { inner, outer }) }
   }
+
+  far_off = pairs.map(pair => Fit { inner: pair.inner, outer: pair.outer, pose: Pose { x: 9000 } })
+  notebook = Notebook { fits: far_off + [known[2], known[2]], dead_ends: pairs + pairs }
+  game = ledger_of(2, Progress { fits: [known[0]], notebook }).resume(batch)
+  marked = pairs.filter(pair => game.mark(pair) != :untried)
+  expect marked.map(pair => (pair.inner, pair.outer, game.mark(pair)))
+    == [(1, 0, :no_way), (2, 0, :fits), (2, 1, :fits), (3, 1, :no_way), (3, 2, :no_way)]
+  expect game.notebook.fits.size == 2 and game.notebook_target().nest_count() == 3
 }
 
-test "the notice is in plain sight, and covers no doll" {
+test "a saved Fits that the search misses is counted by the target, even if it isn't a saved find" {
   set_time_limit(120s)
-  (width, height) = each((1280, 800), (390, 800), (800, 390))
-  tab = open_on_save("dolls")
-  tab.resize(width, height)
-  box = tab.bounding_box(role(:alert))
-  expect lies_within(box, (width, height))
-  expect not tab.bounding_boxes(css(".nest")).any(nest => nest.overlaps(box))
+  notebook = Notebook { fits: [rosa_in_olga], dead_ends: [rosa_in_olga.pair()] }
+  game = ledger_of(817, Progress { notebook }).resume(Batch(817))
+  expect game.mark(rosa_in_olga.pair()) == :fits and game.target.nest_count() == 3
 }
 
-test "the page says that the best scores are gone just when they are, and never calls that afresh" {
+test "however a find was saved, a fresh start wipes its mark and keeps it in the target" {
   set_time_limit(120s)
-  tab = open_on_save(whole_save)
-  store_text(tab, each(whole_save, "dolls"))
-  if each(true, false) { tab.reload() }
-  expect not tab.has_text(css("main"), "afresh")
-  says_gone = tab.has_text(css("main"), "best scores are gone")
-  tab.click("Batches")
-  expect says_gone == not tab.has_text(css("dialog"), "sent in 3")
+  batch = Batch(7)
+  saved = each(
+    Progress { finds: [yana_in_sonya] },
+    Progress { fits: [yana_in_sonya] },
+    Progress {
+      notebook: Notebook { fits: [yana_in_sonya], dead_ends: [Pair { inner: 1, outer: 0 }] },
+    },
+  )
+
+  var ledger = ledger_of(7, Progress { ..saved, fewest: 3, best_sent: 4 })
+  expect ledger.resume(batch).mark(yana_in_sonya.pair()) == :fits
+  ledger.start_afresh(batch)
+  expect ledger.progress(7)
+    == Progress { finds: [yana_in_sonya], fewest: 3, best_sent: 4, fresh_starts: 1 }
+
+  game = ledger.resume(batch)
+  expect game.notebook == Notebook {} and game.packing.nest_count() == 9
+  expect game.target.known.size == 22
 }

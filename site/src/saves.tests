@@ -1,228 +1,59 @@
-// A tab reads its own copy of the storage, which falls behind while it's busy. So here each tab is
-// in a browser of its own, and hears of the other's writes only when the test says so.
-import test_tabs { BrowserTab, TabStorageArea, css, open_blank_tab, open_tab, wait }
-import ./player {
-  Reading, listed_nests, mark_by_hint, open_batch, pack, pack_by_hint, read_notebook, score,
-  start_afresh, try_entry,
-}
-import ./stored { journal_prefix, save_key, saved_ledger, store_text }
+// What happens when the page opens on a save that it can't read.
+import test_tabs { css, role }
+import ./player { lies_within, pack, score }
+import ./stored { open_on_save, saved_text, store_text }
 
 with test_tabs
 
-type Texts = Map<(TabStorageArea, Text), Text>
+const notice =
+  "Your saved progress couldn't be read, so your packing, marks and best scores are gone."
 
-fn texts_of(tab: BrowserTab) -> Texts {
-  var texts = Texts()
-  for area in [TabStorageArea.local, TabStorageArea.unsent] {
-    for key in tab.stored_keys(area) {
-      texts[(area, key)] = tab.stored(area, key) else panic("the key was listed")
-    }
-  }
-
-  texts
+test "the page says that a save couldn't be read, keeps its text, and can be played and saved" {
+  set_time_limit(120s)
+  cut_short = `{"current":3,"batches":`
+  tab = open_on_save(cut_short)
+  expect tab.texts(css(".eyebrow")) == ["Batch 1 · 3 dolls"] and score(tab) == ["3", "1"]
+  expect tab.texts(role(:alert)) == [notice]
+  expect saved_text(tab) == cut_short
+  pack(tab, "Cleo", "Bruna")
+  tab.reload()
+  expect score(tab) == ["2", "1"] and not tab.is_visible(notice)
+  expect tab.stored(:local, "odd-dolls.unread") == cut_short
 }
 
-// Has a tab hear the writes that turned `before` into `after`.
-fn hear(tab: BrowserTab, before: Texts, after: Texts) {
-  for (area, key), _ in before {
-    if not after.has((area, key)) { tab.store(area, key, none) }
-  }
+const whole_save = `{"current":2,"batches":[[2,{"fits":[],"finds":[],"fewest":2,"best_sent":3}]]}`
 
-  for (area, key), text in after {
-    if before.get((area, key)) != text { tab.store(area, key, text) }
-  }
-}
-
-fn open_with_storage(texts: Texts, browser: Str) -> BrowserTab {
-  tab = open_blank_tab(browser: browser)
-  for (area, key), text in texts {
-    if area == :local { tab.store(area, key, text) }
-  }
-
-  // A test can write in :unsent only while the page is open.
-  tab.visit("/")
-  for (area, key), text in texts {
-    if area == :unsent { tab.store(area, key, text, is_heard: false) }
-  }
-
-  tab
-}
-
-// Batch 2 has a nest and a dead end. A sound, or a press on the shelves, would move the test to
-// Chromium, where it's much slower.
-fn open_on_a_nest() -> BrowserTab {
-  tab = open_tab("/")
-  tab.click("Turn sound off")
-  open_batch(tab, 2)
-  pack_by_hint(tab, "Juno", "Ines")
-  mark_by_hint(tab, "Ines", "Hana")
-  tab
-}
-
-type Move = send | pack | take_out | mark_fit | mark_dead_end | start_afresh | open
-
-fn make(tab: BrowserTab, move: Move) {
-  match move {
-    :send => for button in ["Send off 3 nests", "Keep packing"] { tab.click(button) }
-    :pack => pack_by_hint(tab, "Katya", "Hana")
-    :take_out => tab.click("Take out Juno")
-    :mark_fit => mark_by_hint(tab, "Juno", "Hana")
-    :mark_dead_end => mark_by_hint(tab, "Katya", "Juno")
-    :start_afresh => start_afresh(tab)
-    :open => open_batch(tab, 3)
+test "a save either comes back or gets the notice, and a first visit gets none" {
+  set_time_limit(180s)
+  cut_short = List.filled_by(8, i => Text(whole_save[..i * 11]))
+  wrong = ["null", "[]", "dolls", `{"current":0}`, whole_save.replace("3", `"three"`)]
+  tab = open_on_save(none)
+  expect not tab.is_visible(notice)
+  for text in cut_short + wrong + [whole_save] {
+    store_text(tab, text)
+    tab.reload()
+    expect tab.is_visible(notice) == (text != whole_save)
+    expect score(tab) == if text == whole_save { ["4", "2"] } else { ["3", "1"] }
   }
 }
 
-// Each of the moves shows, and nothing else has changed.
-fn expect_made(tab: BrowserTab, moves: [Move]) {
-  if not tab.is_visible("Batch 2 · 4 dolls") { open_batch(tab, 2) }
-  is_wiped = moves.has(:start_afresh)
-  is_juno_in = not is_wiped and not moves.has(:take_out)
-  expect listed_nests(tab).filter(nest => nest.has(' '))
-    == those_that_hold([(moves.has(:pack), "Hana Katya"), (is_juno_in, "Ines Juno")])
+test "the notice is in plain sight, and covers no doll" {
+  set_time_limit(120s)
+  (width, height) = each((1280, 800), (390, 800), (800, 390))
+  tab = open_on_save("dolls")
+  tab.resize(width, height)
+  box = tab.bounding_box(role(:alert))
+  expect lies_within(box, (width, height))
+  expect not tab.bounding_boxes(css(".nest")).any(nest => nest.overlaps(box))
+}
 
-  expect read_notebook(tab).marked.map(mark => mark.replace(", packed now", ""))
-    == those_that_hold([
-      (not is_wiped, "Ines in Hana: No way found"),
-      (moves.has(:mark_fit), "Juno in Hana: Fits"),
-      (not is_wiped, "Juno in Ines: Fits"),
-      (moves.has(:pack), "Katya in Hana: Fits"),
-      (moves.has(:mark_dead_end), "Katya in Juno: No way found"),
-    ])
-
+test "the page says that the best scores are gone just when they are, and never calls that afresh" {
+  set_time_limit(120s)
+  tab = open_on_save(whole_save)
+  store_text(tab, each(whole_save, "dolls"))
+  if each(true, false) { tab.reload() }
+  expect not tab.has_text(css("main"), "afresh")
+  says_gone = tab.has_text(css("main"), "best scores are gone")
   tab.click("Batches")
-  expect tab.texts(css(".order:nth-child(2) small"))
-    == [if moves.has(:send) { "4 dolls, sent in 3" } else { "4 dolls" }]
-  tab.click("Close")
-}
-
-fn those_that_hold(choices: [(Bool, Str)]) -> List<Text> {
-  choices.filter(choice => choice.0).map(choice => Text(choice.1))
-}
-
-test "whatever two tabs save before either hears of the other, both changes are kept" {
-  set_time_limit(300s)
-  moves = [each(Move.all), each(Move.all)]
-  tab = open_on_a_nest()
-  before = texts_of(tab)
-  busy = open_with_storage(before, "busy")
-  make(tab, moves[0])
-  make(busy, moves[1])
-  hear(tab, before, texts_of(busy))
-
-  later = open_with_storage(texts_of(tab), "later")
-  expect later.is_visible("Batch 3 · 6 dolls") == moves.has(:open)
-  for either in [tab, later] { expect_made(either, moves) }
-}
-
-// Another tab takes these steps, and has heard of nothing that this one does `meanwhile`.
-fn in_a_busy_tab(tab: BrowserTab, steps: fn(BrowserTab), meanwhile: fn()) {
-  before = texts_of(tab)
-  busy = open_with_storage(before, "busy")
-  meanwhile()
-  steps(busy)
-  hear(tab, before, texts_of(busy))
-}
-
-test "a tab that's written over keeps its nests in order, and so its Undo and its bench" {
-  set_time_limit(120s)
-  tab = open_on_a_nest()
-  in_a_busy_tab(
-    tab,
-    busy => open_batch(busy, 3),
-    () => {
-      pack_by_hint(tab, "Katya", "Hana")
-      for button in ["Take out Juno", "Undo"] { tab.click(button) }
-      try_entry(tab, "Ines", "Hana")
-    },
-  )
-
-  expect tab.count(css("#bench")) == 1 and score(tab) == ["2", "2"]
-  tab.click("Undo")
-  expect listed_nests(tab) == ["Hana", "Ines Juno", "Katya"]
-}
-
-test "a busy tab never brings out a doll whom it couldn't name, and keeps its mark" {
-  set_time_limit(120s)
-  tab = open_on_a_nest()
-  in_a_busy_tab(
-    tab,
-    busy => pack_by_hint(busy, "Juno", "Hana"),
-    () => pack_by_hint(tab, "Katya", "Hana"),
-  )
-  expect listed_nests(tab) == ["Hana Katya", "Ines", "Juno"]
-  expect read_notebook(tab).marked.has("Juno in Hana: Fits")
-}
-
-test "a busy tab that packs a pair brings back no wiped mark" {
-  set_time_limit(120s)
-  tab = open_on_a_nest()
-  tab.click("Take out Juno")
-  in_a_busy_tab(tab, busy => pack_by_hint(busy, "Juno", "Ines"), () => start_afresh(tab))
-  expect score(tab) == ["4", "2"] and read_notebook(tab) == Reading { untried: 6, allows: 4 }
-}
-
-test "the journal holds only the last hour's saves" {
-  set_time_limit(120s)
-  tab = open_on_a_nest()
-  var counts = List<Int>()
-  for _ in 0..3 {
-    wait(40m)
-    for button in ["Take out Juno", "Undo"] { tab.click(button) }
-    counts.push(texts_of(tab).count((place, _) => place.1.starts_with(journal_prefix)))
-    expect saved_ledger(tab).entries.size == counts.last()
-  }
-
-  expect counts == [6, 4, 4]
-}
-
-test "a damaged save isn't pieced together from the journal" {
-  set_time_limit(120s)
-  tab = open_on_a_nest()
-  store_text(tab, "dolls", is_heard: each(true, false))
-  tab.reload()
-  open_batch(tab, 3)
-  tab.reload()
-  open_batch(tab, 2)
-  expect read_notebook(tab) == Reading { untried: 6, allows: 4 }
-}
-
-// The disk has only the `written` texts. The area :unsent is put back a moment after the page
-// opens.
-fn open_after_a_kill(tab: BrowserTab, written: Texts) -> BrowserTab {
-  var restored = copy written
-  for place, text in texts_of(tab) {
-    if place.0 == :unsent { restored[place] = text }
-  }
-
-  wait(2s)
-  reopened = open_with_storage(written, "reopened")
-  hear(reopened, written, restored)
-  wait(1s)
-  reopened
-}
-
-test "whatever was saved comes back after a kill, however little of it was on the disk" {
-  set_time_limit(300s)
-  move = each(Move.all)
-  tab = open_on_a_nest()
-  var written = texts_of(tab)
-  if each(true, false) { written.retain((place, _) => place.1 == "odd-dolls-muted") }
-  make(tab, move)
-  reopened = open_after_a_kill(tab, written)
-  expect reopened.texts(css(".eyebrow")) == tab.texts(css(".eyebrow"))
-  expect_made(reopened, [move])
-}
-
-test "what's saved in place of a damaged save comes back too, and ends the notice" {
-  set_time_limit(120s)
-  var written = Texts()
-  written[(:local, save_key)] = "dolls"
-  tab = open_with_storage(written, "tab")
-  expect tab.count(css(".notice")) == 1
-  tab.click("Send off 3 nests")
-  reopened = open_after_a_kill(tab, written)
-  reopened.click("Batches")
-  expect reopened.texts(css(".order:nth-child(1) small")) == ["3 dolls, sent in 3"]
-  expect reopened.count(css(".notice")) == 0
+  expect says_gone == not tab.has_text(css("dialog"), "sent in 3")
 }

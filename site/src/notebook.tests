@@ -1,32 +1,0 @@
-import ./batch { Batch }
-import ./doll { Pose }
-import ./ledger { Ledger, Progress }
-import ./samples { rosa_in_olga }
-import ./stored { ledger_of }
-
-// In batch 2, Katya (3) fits in Hana (0), and Juno (2) in Hana and Ines (1). Nothing else fits.
-test "a save's marks are believed only where they're true" {
-  batch = Batch(2)
-  known = Ledger {}.resume(batch).target.known
-  expect known.map(fit => (fit.inner, fit.outer)) == [(2, 0), (3, 0), (2, 1)]
-
-  var pairs = List<Pair>()
-  for inner in -1..=4 {
-    for outer in -1..=4 { pairs.push(Pair { inner, outer }) }
-  }
-
-  far_off = pairs.map(pair => Fit { inner: pair.inner, outer: pair.outer, pose: Pose { x: 9000 } })
-  notebook = Notebook { fits: far_off + [known[2], known[2]], dead_ends: pairs + pairs }
-  game = ledger_of(2, Progress { fits: [known[0]], notebook }).resume(batch)
-  marked = pairs.filter(pair => game.mark(pair) != :untried)
-  expect marked.map(pair => (pair.inner, pair.outer, game.mark(pair)))
-    == [(1, 0, :no_way), (2, 0, :fits), (2, 1, :fits), (3, 1, :no_way), (3, 2, :no_way)]
-  expect game.notebook.fits.size == 2 and game.notebook_target().nest_count() == 3
-}
-
-test "a saved Fits that the search misses is counted by the target, even if it isn't a saved find" {
-  set_time_limit(120s)
-  notebook = Notebook { fits: [rosa_in_olga], dead_ends: [rosa_in_olga.pair()] }
-  game = ledger_of(817, Progress { notebook }).resume(Batch(817))
-  expect game.mark(rosa_in_olga.pair()) == :fits and game.target.nest_count() == 3
-}
