@@ -42,3 +42,11 @@ test "pressing things at random leaves the score, the slip and the shelves in ag
   expect score(tab)[0] == "{tab.count(css(".nests li"))}"
   expect tab.count(css("#shelves .nest")) == tab.count(css(".nests li"))
 }
+
+test "two tabs share the choice of sound" {
+  (first, second) = (open_tab("/"), open_tab("/"))
+  first.click("Turn sound off")
+  expect first.is_visible("Turn sound on")
+  second.click("Turn sound on")
+  expect first.is_visible("Turn sound off")
+}

@@ -183,3 +183,16 @@ test "on a phone that was scrolled down to the slip, an entry brings the whole b
   wait(1s)
   expect is_in_sight(tab, css("#bench"), window) and is_in_sight(tab, "Put back", window)
 }
+
+test "Hint is off while the nests match the fewest found, on the bench too" {
+  set_time_limit(120s)
+  tab = open_tab("/")
+  pack_the_fewest(tab)
+  expect tab.is_disabled("Hint")
+  try_entry(tab, "Cleo", "Agata")
+  expect tab.is_enabled("Close her up") and tab.is_disabled("Hint")
+  expect tab.texts(css("#advice small")) == ["Bruna will come out if you close Cleo up."]
+  tab.click("Close her up")
+  expect listed_nests(tab) == ["Agata Cleo", "Bruna"] and score(tab) == ["2", "1"]
+  expect tab.is_enabled("Hint")
+}

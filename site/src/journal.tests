@@ -1,11 +1,12 @@
 // A tab reads its own copy of the storage, which falls behind while it's busy. So here each tab is
 // in a browser of its own, and hears of the other's writes only when the test says so.
-import test_tabs { BrowserTab, TabStorageArea, css, open_blank_tab, open_tab, wait }
+import json
+import test_tabs { BrowserTab, TabStorageArea, css, open_blank_tab, open_tab, role, wait }
 import ./player {
-  Reading, listed_nests, mark_by_hint, open_batch, pack, pack_by_hint, read_notebook, score,
-  start_afresh, try_entry,
+  Reading, batch_shown, listed_nests, mark_by_hint, open_batch, open_on_batch, pack, pack_by_hint,
+  read_notebook, score, start_afresh, try_entry,
 }
-import ./stored { journal_prefix, save_key, saved_ledger, store_text }
+import ./stored { journal_prefix, open_on_save, save_key, saved_ledger, saved_text, store_text }
 
 with test_tabs
 
@@ -225,4 +226,72 @@ test "what's saved in place of a damaged save comes back too, and ends the notic
   reopened.click("Batches")
   expect reopened.texts(css(".order:nth-child(1) small")) == ["3 dolls, sent in 3"]
   expect reopened.count(css(".notice")) == 0
+}
+
+test "a text in the journal that can't be read changes nothing, and goes at the next save" {
+  set_time_limit(120s)
+  tab = open_on_batch(2)
+  pack(tab, "Juno", "Hana")
+  tab.store(:unsent, "odd-dolls/broken", "dolls")
+  wait(1s)
+  expect tab.is_enabled("Undo")
+  for _ in 0..2 {
+    expect listed_nests(tab) == ["Hana Juno", "Ines", "Katya"] and tab.count(role(:alert)) == 0
+    tab.reload()
+  }
+
+  expect tab.stored(:unsent, "odd-dolls/broken") == "dolls"
+  tab.click("Take out Juno")
+  expect tab.stored(:unsent, "odd-dolls/broken") is none
+}
+
+// These are as the first version with a journal saved them, so they mustn't be brought up to date.
+const save_with_a_journal =
+  `{"current":2,"batches":[],"entries":{"odd-dolls/a":"2027-01-08T09:00:00Z"},"turn":1}`
+
+const juno_put_in_hana = concat([
+  `{"turn":2,"saved_at":"2027-01-08T09:00:05Z","deed":{"changed":[2,{"nests_before":[],`,
+  `"nests_after":[{"inner":2,"outer":0,"pose":{"x":0,"y":0,"angle":0}}],`,
+  `"marks":{"fits":[{"inner":2,"outer":0,"pose":{"x":0,"y":0,"angle":0}}],"dead_ends":[]},`,
+  `"wiped":{"fits":[],"dead_ends":[]},"finds":[],"fewest":2,"best_sent":3,"fresh_starts":0}]}}`,
+]).utf8_lossy()
+
+test "a save that's only in the journal is taken in, and isn't made a second time" {
+  set_time_limit(120s)
+  tab = open_on_save(save_with_a_journal)
+  expect batch_shown(tab) == 2 and score(tab)[0] == "4"
+  tab.store(:unsent, "odd-dolls/b", juno_put_in_hana)
+  wait(1s)
+  expect listed_nests(tab) == ["Hana Juno", "Ines", "Katya"]
+  expect read_notebook(tab)
+    == Reading { untried: 5, marked: ["Juno in Hana: Fits, packed now"], allows: 3 }
+
+  tab.click("Take out Juno")
+  tab.reload()
+  expect score(tab)[0] == "4"
+  tab.click("Batches")
+  expect tab.texts(css(".order:nth-child(2) small")) == ["4 dolls, sent in 3"]
+}
+
+const batch_3_opened = `{"turn":3,"saved_at":"1970-01-01T00:00:00Z","deed":{"opened":3}}`
+
+test "a save that comes before its time waits a moment for the one before it, but not for ever" {
+  set_time_limit(120s)
+  tab = open_on_save(save_with_a_journal)
+  tab.store(:unsent, "odd-dolls/c", batch_3_opened)
+  wait(150ms)
+  expect batch_shown(tab) == 2
+  if each(true, false) { tab.store(:unsent, "odd-dolls/b", juno_put_in_hana) } else { wait(100ms) }
+  expect batch_shown(tab) == 3
+}
+
+test "the save and the journal are written under the names that older pages read" {
+  set_time_limit(120s)
+  tab = open_on_save(save_with_a_journal)
+  open_batch(tab, 3)
+  [key] = tab.stored_keys(:unsent) else panic("one save was made")
+  (save, line) = (json.parse(saved_text(tab)), json.parse(tab.stored(:unsent, key) else ""))
+  expect save.at("turn").int() == 2 and line.at("turn").int() == 2
+  expect save.at("entries").at(key).text() == line.at("saved_at").text()
+  expect line.at("deed").at("opened").int() == 3
 }

@@ -1,7 +1,9 @@
 import random
 import test_tabs { BrowserTab, css, open_tab, wait }
 import ./ledger { Ledger, Progress }
-import ./player { listed_nests, open_batch, open_on_batch, pack, pack_the_fewest, score, try_in }
+import ./player {
+  batch_shown, listed_nests, open_batch, open_on_batch, pack, pack_the_fewest, score, try_in,
+}
 import ./stored { store_ledger }
 
 with test_tabs
@@ -168,4 +170,12 @@ test "a reload shows the batch that was chosen last, in any way and whichever th
     tab.reload()
     expect tab.texts(css(".eyebrow"))[0].starts_with("Batch {chosen} ")
   }
+}
+
+test "with nothing typed, Open goes to the next batch that has no card, if there is one" {
+  set_time_limit(180s)
+  (from, to) = each((1, 9), (8, 9), (817, 818), (9999, 9999))
+  tab = open_on_batch(from)
+  for button in ["Batches", "Open"] { tab.click(button) }
+  expect batch_shown(tab) == to and tab.count(css("dialog")) == 0
 }

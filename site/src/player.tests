@@ -85,6 +85,10 @@ pub fn pack_the_fewest(tab: BrowserTab) {
 // The player's nests, and then the fewest found.
 pub fn score(tab: BrowserTab) -> List<Text> { tab.texts(css(".score dd")) }
 
+pub fn batch_shown(tab: BrowserTab) -> Int? {
+  tab.texts(css(".eyebrow"))[0].words().list()[1].to_int()
+}
+
 pub fn advice(tab: BrowserTab) -> Text { tab.texts(css("#advice")).join("") }
 
 pub fn angle(tab: BrowserTab) -> Text? { tab.attribute(css("#bench"), "aria-valuenow") }

@@ -2,7 +2,10 @@ import test_tabs { BrowserTab, css, open_tab }
 import ./doll { Pose }
 import ./ledger { Progress }
 import ./packing { Fit }
-import ./player { angle, open_on_batch, pack, pack_the_fewest, score, try_in, turn_until_clear }
+import ./player {
+  Reading, angle, batch_shown, open_on_batch, pack, pack_the_fewest, read_notebook, score,
+  try_entry, try_in, turn_until_clear,
+}
 import ./samples { cleo_in_bruna }
 import ./stored { ledger_of, store_ledger }
 
@@ -82,4 +85,30 @@ test "a receipt shows what was sent, however the batch is packed afterward" {
     expect score(tab)[0] == "{later_labels.size}"
     expect tab.texts(css(".crate li")) == labels and tab.texts(css("dialog")) == as_sent
   }
+}
+
+test "the batch after the last is the first" {
+  set_time_limit(180s)
+  tab = open_on_batch(9999)
+  for button in ["Send off 9 nests", "Next batch"] { tab.click(button) }
+  expect batch_shown(tab) == 1
+  tab.reload()
+  expect batch_shown(tab) == 1
+  tab.click("Batches")
+  expect tab.texts(css(".others .order")) == ["Batch 9999 sent in 9"]
+}
+
+test "sending leaves a doll who's on the bench out of her hollow, and keeps her mark and Undo" {
+  set_time_limit(120s)
+  tab = open_on_batch(2)
+  pack(tab, "Juno", "Hana")
+  try_entry(tab, "Katya", "Hana")
+  tab.click("Turn right")
+  expect tab.is_enabled("Close her up")
+  tab.click("Send off 3 nests")
+  expect tab.texts(css(".crate li")) == ["Hana › Juno", "Ines", "Katya"]
+  tab.click("Keep packing")
+  expect tab.count(css("#bench, dialog")) == 0 and tab.is_enabled("Undo")
+  marked: List<Text> = ["Juno in Hana: Fits, packed now", "Katya in Hana: Fits"]
+  expect read_notebook(tab) == Reading { untried: 4, marked, allows: 3 }
 }

@@ -22,6 +22,14 @@ test "a doll who's turned to fit on the way goes straight in" {
   expect tab.count(css("#bench")) == 0 and score(tab) == ["2", "1"]
 }
 
+test "the wheel turns a doll who's being carried" {
+  tab = open_tab("/")
+  drag_over(tab, 1, 0)
+  for _ in 0..3 { tab.scroll_by(css("#nest-0"), 0.0, 100.0) }
+  tab.pointer_up()
+  expect angle(tab) == "15" and tab.is_disabled("Close her up") and score(tab) == ["3", "1"]
+}
+
 test "a doll who's dropped on nothing goes home, and can then be tapped" {
   tab = open_tab("/")
   drag_over(tab, 2, 0)
