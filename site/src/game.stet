@@ -209,7 +209,7 @@ pub fn Game.mark_dead_end(edit self, pair: Pair) -> Bool {
   true
 }
 
-// Replaces the marks with those of the packed pairs, and those of a saved notebook that are true.
+// Replaces the marks with those of a save that are true. Progress.marks says which a save has.
 pub fn Game.recall(edit self, saved: Notebook) {
   claim every fit in saved.fits {
     if fit.is_real(@packing.dolls.value) { @notebook.has_fit(fit.pair()) }
@@ -226,6 +226,7 @@ pub fn Game.recall(edit self, saved: Notebook) {
   claim identical(@packing, old @packing)
   claim every known in old @target.known { @target.known.has(known) }
 
+  // A Game never has a doll packed without her mark, even for a moment.
   @notebook = Notebook { fits: @packing.fits }
   for fit in saved.fits { _ = @mark_fit(fit) }
   for pair in saved.dead_ends { _ = @mark_dead_end(pair) }

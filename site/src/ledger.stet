@@ -8,24 +8,56 @@ import ./search { find_fits }
 
 pub type Count = Int where it >= 0
 
-// `finds` are the player's fits that the search missed, and `fewest` is the target when it was
-// saved. `fresh_starts` is how often the batch has been started afresh.
+// A target is at least one nest, so this is never a real one.
+const never_played = 0
+
+// What's saved of one batch.
 pub data Progress {
+  // The nests.
   fits: List<Fit> = [],
+  // The player's fits that the search missed.
   finds: List<Fit> = [],
-  fewest: Int = 0,
+  // The target when this was saved, which spares the order book from casting the batch.
+  fewest: Int = never_played,
   best_sent: Int? = none,
+  // This may not list every mark, so read them with `marks`.
   notebook: Notebook = Notebook {},
+  // How often the batch has been started afresh.
   fresh_starts: Count = 0,
 }
 
 pub Progress is Json
 
-// A save from before the notebook has no marks, but its finds are Fits. They outlast a fresh start,
-// so after one only the notebook says what's marked.
+// All of this save's marks. A save from before the notebook lists none, so its packed pairs and its
+// finds are Fits without being listed. The finds outlast a fresh start but their marks don't, so
+// they only count until then.
 pub fn Progress.marks(self) -> Notebook {
-  if @fresh_starts > 0 { return @notebook }
-  Notebook { ..@notebook, fits: @notebook.fits + @finds }
+  claim every pair: Pair { result.has_fit(pair) == reads_fits(self, pair) }
+  claim result.dead_ends == @notebook.dead_ends
+
+  var marks = copy @notebook
+
+  // A find keeps her own pose, in case the one that's listed for her pair isn't real.
+  if @fresh_starts == 0 {
+    marks.fits += @finds.filter(fit => not @notebook.fits.has(fit))
+  }
+
+  marks.fits += @fits.filter(fit => not @notebook.has_fit(fit.pair()))
+  marks
+}
+
+// What loading marks Fits, if the placements are real. This checks `marks`, so it shares no code
+// with it.
+pub spec fn reads_fits(progress: Progress, pair: Pair) -> Bool {
+  (any fit in progress.notebook.fits { fit.pair() == pair })
+    or (any fit in progress.fits { fit.pair() == pair })
+    or (progress.fresh_starts == 0 and any fit in progress.finds { fit.pair() == pair })
+}
+
+// Keeps the lower of two tabs' targets.
+pub fn Progress.note_fewest(edit self, fewest: Int) {
+  if fewest == never_played or never_played < @fewest < fewest { return }
+  @fewest = fewest
 }
 
 pub fn Progress.note_sent(edit self, nest_count: Int) {
@@ -53,12 +85,17 @@ pub Ledger is Json
 pub fn Ledger.progress(self, number: BatchNumber) -> Progress {
   claim if @batches.get(number) is some(saved) { result == saved }
 
-  // A batch that was never played doesn't get another's nests, finds or score.
+  // A batch that was never played gets nothing of another's.
   claim if not @batches.has(number) {
-    result.fits.is_empty() and result.finds.is_empty() and result.best_sent is none
+    result == Progress {
+      fits: [],
+      finds: [],
+      fewest: never_played,
+      best_sent: none,
+      notebook: Notebook {},
+      fresh_starts: 0,
+    }
   }
-
-  claim if not @batches.has(number) { result.notebook == Notebook {} }
 
   @batches.get(number) else Progress {}
 }
@@ -128,7 +165,9 @@ pub fn Ledger.resume(self, batch: Batch) -> Game {
 fn Progress.game(self, batch: Batch, searched: [Fit]) -> Game {
   var game = Game(batch.dolls, searched + @finds)
   game.repack(@fits)
-  game.recall(@marks())
+
+  // A nest that broke the rules has been dropped, and marks nothing.
+  game.recall(Progress { ..self, fits: game.packing.fits }.marks())
   game
 }
 

@@ -50,3 +50,10 @@ test "however a find was saved, a fresh start wipes its mark and keeps it in the
   expect game.notebook == Notebook {} and game.packing.nest_count() == 9
   expect game.target.known.size == 22
 }
+
+test "a saved nest that's dropped for wanting another's hollow marks nothing" {
+  batch = Batch(2)
+  [juno_in_hana, katya_in_hana, ..] = Ledger {}.resume(batch).target.known else panic("they fit")
+  game = ledger_of(2, Progress { fits: [juno_in_hana, katya_in_hana] }).resume(batch)
+  expect game.packing.fits == [juno_in_hana] and game.notebook.fits == [juno_in_hana]
+}
