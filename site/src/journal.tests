@@ -171,7 +171,7 @@ test "the journal holds only the last hour's saves" {
     wait(40m)
     for button in ["Take out Juno", "Undo"] { tab.click(button) }
     counts.push(texts_of(tab).count((place, _) => place.1.starts_with(journal_prefix)))
-    expect saved_ledger(tab).entries.size == counts.last()
+    expect saved_ledger(tab).taken_in.size == counts.last()
   }
 
   expect counts == [6, 4, 4]

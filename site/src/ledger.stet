@@ -37,7 +37,7 @@ pub fn Progress.marks(self) -> Notebook {
 
   var marks = copy @notebook
 
-  // A find keeps her own pose, in case the one that's listed for her pair isn't real.
+  // A find keeps its own pose, in case the one that's listed for its pair isn't real.
   if @fresh_starts == 0 {
     marks.fits += @finds.filter(fit => not @notebook.fits.has(fit))
   }
@@ -71,16 +71,25 @@ pub fn Progress.note_sent(edit self, nest_count: Int) {
   @best_sent = min(nest_count, @best_sent else nest_count)
 }
 
-// `entries` has the keys of the journal's entries that it holds, with when it took each in, and
-// `turn` is the latest one's.
 pub data Ledger {
+  // The batch that was last opened in any tab.
   current: BatchNumber = 1,
   batches: Map<Int, Progress> = Map(),
-  entries: Map<Text, Moment> = Map(),
-  turn: Int = 0,
+  // The keys of the journal's lines that this holds, with when it took each in.
+  taken_in: Map<Text, Moment> = Map(),
+  // The highest serial of any line that it has taken in.
+  serial: Int = 0,
 }
 
-pub Ledger is Json
+pub Ledger is Json {
+  taken_in as "entries"
+  serial as "turn"
+}
+
+pub fn Ledger.note_line(edit self, key: Str, serial: Int, now: Moment) {
+  @taken_in[key] = now
+  @serial = max(@serial, serial)
+}
 
 pub fn Ledger.progress(self, number: BatchNumber) -> Progress {
   claim if @batches.get(number) is some(saved) { result == saved }

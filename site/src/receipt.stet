@@ -2,8 +2,8 @@
 import ./batch { last_batch }
 import ./crate { Crate }
 import ./game { Game }
+import ./journal
 import ./paper { Paper }
-import ./saves
 import ./workshop
 
 fn nests(count: Int) -> Text { count.with_noun("nest", "nests") }
@@ -17,7 +17,7 @@ pub view Receipt(sent: Game, on.close, on.show_fewest) {
     skip if running
 
     // The score has only just been saved, and casting a batch can take seconds.
-    await saves.wait_for_disk()
+    await journal.wait_for_disk()
     workshop.open(workshop.batch.number % last_batch + 1)
     await on.close()
   }

@@ -1,6 +1,7 @@
 // A few wooden notes.
 import browser
 import storage
+import ./storage_keys
 
 // The pitches are in hertz, and are played one after another.
 pub table Sound | pitches: List<F64>                   | seconds: F64 {
@@ -9,7 +10,7 @@ pub table Sound | pitches: List<F64>                   | seconds: F64 {
   best          | [392.0, 523.0, 659.0, 784.0, 1047.0] | 0.5
 }
 
-live muting = storage.slot("odd-dolls-muted", false)
+live muting = storage.slot(storage_keys.muted, false)
 pub live is_on = not @muting.value
 
 // A browser allows sound only after a click or a key press, so this waits for the first note.

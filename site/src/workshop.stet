@@ -38,7 +38,7 @@ pub fn progress(number: BatchNumber) -> Progress { saves.ledger.progress(number)
 pub fn sent_from(first: BatchNumber) -> List<BatchNumber> { saves.ledger.sent_from(first) }
 
 pub fn open(number: BatchNumber) {
-  saves.note_opened(number)
+  saves.save_opening(number)
   if number == @batch.number { return }
   @batch = Batch(number)
   resume()
@@ -152,7 +152,7 @@ pub fn start_afresh(agreed_count: Int) -> Bool {
   catch_up()
   if mark_count() != agreed_count { return false }
   wiped = copy @batch
-  saves.change(wiped.number, it => it.start_afresh(wiped))
+  saves.save_batch(wiped.number, it => it.start_afresh(wiped))
   resume()
   hand.announce_fresh_start()
   true
@@ -179,5 +179,5 @@ fn progress_now() -> Progress {
 
 fn save(take updated: Progress) {
   number = @batch.number
-  saves.change(number, it => it.batches[number] = copy updated)
+  saves.save_batch(number, it => it.batches[number] = copy updated)
 }
