@@ -3,6 +3,7 @@ import ./artwork { open_path }
 import ./figures { Mood, Nest, OpenDoll, transform_of }
 import ./fitting { Fitting }
 import ./hand
+import ./handling
 import ./pointer
 import ./sheets
 import ./vector { Vec }
@@ -42,8 +43,9 @@ pub view Bench(fitting: Fitting) {
     (id, grip) = @held else return
     if id != event.id { return }
     match grip {
-      :dial(degrees) => hand.turn_to((spot_of(event).bearing() + degrees).round().to_int_clamped())
-      :doll(offset) => hand.move_to(spot_of(event) + offset)
+      :dial(degrees) =>
+        handling.turn_to((spot_of(event).bearing() + degrees).round().to_int_clamped())
+      :doll(offset) => handling.move_to(spot_of(event) + offset)
     }
   }
 
@@ -51,7 +53,7 @@ pub view Bench(fitting: Fitting) {
     (id, _) = @held else return
     if id != event.id { return }
     @held = none
-    hand.settle()
+    handling.settle()
   }
 
   <div
@@ -64,7 +66,7 @@ pub view Bench(fitting: Fitting) {
     aria-valuemin="0"
     aria-valuemax="359"
     aria-valuenow={fitting.fit.pose.angle}
-    on.keydown.enter.prevent={hand.close_up()}
+    on.keydown.enter.prevent={handling.close_up()}
   >
     <svg
       viewBox="{-frame / 2.0} {-frame / 2.0} {frame} {frame}"
@@ -73,7 +75,7 @@ pub view Bench(fitting: Fitting) {
       on.pointermove={pull(event)}
       on.pointerup={release(event)}
       on.pointercancel={release(event)}
-      on.wheel.prevent={hand.turn_by(pointer.wheel_degrees(event))}
+      on.wheel.prevent={handling.turn_by(pointer.wheel_degrees(event))}
     >
       <Dial angle={fitting.fit.pose.angle}/>
       <g transform="scale({@scale})">

@@ -1,6 +1,7 @@
 // The keyboard's shortcuts.
 import widgets/shortcuts { Command, Listener }
 import ./hand
+import ./handling
 import ./sheets
 import ./vector { Vec }
 import ./workshop
@@ -31,8 +32,8 @@ pub fn press(event: KeyEvent) {
   shortcut = @listener.press(event, if hand.is_empty { at_any_time } else { all }) else return
   if not event.repeat { hand.begin_gesture() }
   match shortcut {
-    :turn(degrees) => hand.turn_by(degrees)
-    :move(offset) => hand.move_by(offset)
+    :turn(degrees) => handling.turn_by(degrees)
+    :move(offset) => handling.move_by(offset)
     :put_back => sheets.put_back()
     :undo => workshop.step_back()
   }

@@ -1,6 +1,7 @@
 // The line under the shelves, which says what to do next, and the bench's buttons.
 import icons { Icon }
 import ./hand
+import ./handling
 import ./sheets
 import ./workshop
 
@@ -27,7 +28,7 @@ fn advice() -> Text {
 
 fn turn(degrees: Int) {
   hand.begin_gesture()
-  hand.turn_by(degrees)
+  handling.turn_by(degrees)
 }
 
 pub view Prompt() {
@@ -50,7 +51,7 @@ pub view Prompt() {
         <button class="icon" aria-label="Turn right" on.click={turn(15)}>
           <Icon name={icons.rotate_cw}/>
         </button>
-        <button class="go" disabled={not fitting.is_clear()} on.click={hand.close_up()}>
+        <button class="go" disabled={not fitting.is_clear()} on.click={handling.close_up()}>
           "Close her up"
         </button>
       </div>

@@ -2,6 +2,7 @@
 import ./chart { Chart }
 import ./game { Game }
 import ./hand
+import ./handling
 import ./help { Help }
 import ./packing { Pair }
 import ./picker { Picker }
@@ -23,13 +24,13 @@ pub fn send_off() { show(:receipt(workshop.send_off())) }
 
 fn try_entry(pair: Pair) {
   @current = none
-  hand.try_entry(pair)
+  handling.try_entry(pair)
 }
 
 pub action show_hint() {
   restart if running
 
-  hand.ask_for_hint()
+  handling.ask_for_hint()
   await show_workshop()
 }
 

@@ -2,6 +2,7 @@
 import ./carry { nest_at }
 import ./figures { Mood, Nest, transform_of }
 import ./hand
+import ./handling
 import ./notebook { Mark }
 import ./packing { Fit, Pair }
 import ./pointer
@@ -55,13 +56,13 @@ fn pull(event: PointerEvent) {
 
   if held.id != event.id or not is_dragging { return }
   @was_dragged = true
-  hand.carry_to(held.shell, spot + held.offset, spot)
+  handling.carry_to(held.shell, spot + held.offset, spot)
 }
 
 fn release(event: PointerEvent, onto: Fit?) {
   if @press?.id != event.id { return }
   @press = none
-  if hand.carried is not none { hand.drop(onto) }
+  if hand.carried is not none { handling.drop(onto) }
 }
 
 // The whole page passes these on, since a press that was never ended would lock out other pointers.
@@ -71,13 +72,13 @@ pub fn abandon(event: PointerEvent) { release(event, none) }
 fn spin(event: PointerEvent) {
   if hand.carried is none { return }
   event.prevent_default()
-  hand.turn_by(pointer.wheel_degrees(event))
+  handling.turn_by(pointer.wheel_degrees(event))
 }
 
 // The browser sends a click at the end of a drag too, and for a second pointer while the first is
 // on a doll. One with no count is a screen reader's.
 fn tap(event: PointerEvent, shell: Int) {
-  if event.click_count == 0 or (not @was_dragged and @press is none) { hand.choose(shell) }
+  if event.click_count == 0 or (not @was_dragged and @press is none) { handling.choose(shell) }
 }
 
 pub view Stage() {
@@ -154,8 +155,8 @@ view StandingNest(nest: [Int]) {
       on.pointerdown={}
       on.pointermove={}
       on.click={tap(event, @shell)}
-      on.keydown.enter.prevent={hand.choose(@shell)}
-      on.keydown.space.prevent={hand.choose(@shell)}
+      on.keydown.enter.prevent={handling.choose(@shell)}
+      on.keydown.space.prevent={handling.choose(@shell)}
     >
       <Nest
         batch={workshop.batch}

@@ -56,6 +56,8 @@ fn resume() {
   hand.let_go()
 }
 
+fn announce_fresh_start() { hand.say("Batch {@batch.number} has been started afresh.") }
+
 // A new find or mark leaves Undo and the bench alone. A lost find can't, since either may rely on
 // it.
 pub fn follow_other_tab() {
@@ -63,7 +65,7 @@ pub fn follow_other_tab() {
   if theirs.fresh_starts != @fresh_starts {
     is_fresh = theirs.fresh_starts > @fresh_starts
     resume()
-    if is_fresh { hand.announce_fresh_start() }
+    if is_fresh { announce_fresh_start() }
   } else if theirs.fits != @packing.fits or not @finds.all(find => theirs.finds.has(find)) {
     resume()
   } else if theirs.finds != @finds {
@@ -154,7 +156,7 @@ pub fn start_afresh(agreed_count: Int) -> Bool {
   wiped = copy @batch
   saves.save_batch(wiped.number, it => it.start_afresh(wiped))
   resume()
-  hand.announce_fresh_start()
+  announce_fresh_start()
   true
 }
 
