@@ -56,32 +56,21 @@ fn try_out(fit: Fit, from_notebook: Bool = false) {
   }
 }
 
-// Saving catches up with other tabs, which may clear the bench. She stays, unless her place is
-// taken or the batch has been started afresh.
-fn keeping_the_bench(save: fn(Fit)) {
-  visit = hand.on_visit else return
-  fit = visit.fitting.fit
-  shown = workshop.packing.in_the_way(fit)
-  if workshop.missed_fresh_start() { return }
-  save(fit)
-  if workshop.packing.in_the_way(fit) == shown { hand.hold(:fitting(visit)) }
-}
-
 // A fit is found as soon as the bench shows it.
 fn count_if_clear() {
-  if hand.on_bench?.is_clear() != true { return }
-  keeping_the_bench(fit => {
-    if workshop.count_fit(fit) {
-      (inner, outer) = names(fit)
-      hand.announce("Nobody knew that {inner} fits in {outer}! You've lowered the fewest found.")
-    }
-  })
+  fitting = hand.on_bench else return
+  if not fitting.is_clear() { return }
+  fit = fitting.fit
+  if workshop.make(:mark_fit(fit)) == :lowered_target {
+    (inner, outer) = names(fit)
+    hand.announce("Nobody knew that {inner} fits in {outer}! You've lowered the fewest found.")
+  }
 }
 
 fn rule_out_if_stuck() {
   fitting = hand.on_bench else return
   if fitting.is_clear() or fitting.known is not none { return }
-  keeping_the_bench(fit => workshop.rule_out(fit.pair()))
+  workshop.make(:mark_dead_end(fitting.fit))
 }
 
 fn known_pose(fit: Fit) -> Pose? { workshop.target.pose_for(fit.inner, fit.outer) }
@@ -136,7 +125,7 @@ pub fn settle() { adjust(it => it.settle()) }
 
 pub fn close_up() {
   fit = hand.on_bench?.fit else return
-  if not workshop.put(fit) { return }
+  if workshop.make(:put(fit)) != :repacked { return }
   sound.play(if workshop.is_at_target { :best } else { :closed })
   (inner, outer) = names(fit)
   if not workshop.is_at_target { hand.say("{inner} is snug inside {outer}. Who's next?") }

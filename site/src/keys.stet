@@ -35,6 +35,6 @@ pub fn press(event: KeyEvent) {
     :turn(degrees) => handling.turn_by(degrees)
     :move(offset) => handling.move_by(offset)
     :put_back => sheets.put_back()
-    :undo => workshop.step_back()
+    :undo => workshop.make(:undo)
   }
 }

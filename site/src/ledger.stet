@@ -54,6 +54,12 @@ pub spec fn reads_fits(progress: Progress, pair: Pair) -> Bool {
     or (progress.fresh_starts == 0 and any fit in progress.finds { fit.pair() == pair })
 }
 
+pub fn Progress.note_game(edit self, game: Game) {
+  @fits = game.packing.fits
+  @fewest = game.target.nest_count()
+  @notebook = game.notebook
+}
+
 // Keeps the lower of two tabs' targets.
 pub fn Progress.note_fewest(edit self, fewest: Int) {
   if fewest == never_played or never_played < @fewest < fewest { return }

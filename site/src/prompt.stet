@@ -57,7 +57,7 @@ pub view Prompt() {
       </div>
     }
     if hand.chosen is some(shell) and workshop.packing.fit_inside(shell) is some(fit) {
-      <button on.click={workshop.take_out(fit.inner)}>
+      <button on.click={workshop.make(:take_out(fit.inner))}>
         "Or take {name(fit.inner)} out of her"
       </button>
     }

@@ -20,7 +20,10 @@ pub fn show(sheet: Sheet) {
   @current = sheet
 }
 
-pub fn send_off() { show(:receipt(workshop.send_off())) }
+pub fn send_off() {
+  workshop.make(:send_off)
+  show(:receipt(workshop.current_game()))
+}
 
 fn try_entry(pair: Pair) {
   @current = none

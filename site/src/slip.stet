@@ -29,10 +29,10 @@ pub view Slip() {
 
 view Tools() {
   <div class="tools">
-    <button disabled={not workshop.can_undo} on.click={workshop.step_back()}>
+    <button disabled={not workshop.can_undo} on.click={workshop.make(:undo)}>
       <Icon name={icons.undo_2}/>"Undo"
     </button>
-    <button disabled={workshop.packing.fits.is_empty()} on.click={workshop.repack([])}>
+    <button disabled={workshop.packing.fits.is_empty()} on.click={workshop.make(:repack([]))}>
       <Icon name={icons.package_open}/>"Unpack all"
     </button>
     <button disabled={workshop.is_at_target} on.click={sheets.show_hint()}>
@@ -58,7 +58,11 @@ view NestRow(nest: [Int]) {
       }
       for doll in nest[1..] {
         name = workshop.batch.name(doll)
-        <button class="plain held" aria-label="Take out {name}" on.click={workshop.take_out(doll)}>
+        <button
+          class="plain held"
+          aria-label="Take out {name}"
+          on.click={workshop.make(:take_out(doll))}
+        >
           {name}<Icon name={icons.x}/>
         </button>
       }

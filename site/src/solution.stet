@@ -39,7 +39,7 @@ pub view Solution(on.close) {
     <footer>
       <button
         on.click={
-          workshop.repack(@best.fits)
+          workshop.make(:repack(@best.fits))
           on.close()
         }
       >
