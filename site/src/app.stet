@@ -3,7 +3,6 @@ import ./bench { Bench }
 import ./hand
 import ./keys
 import ./prompt { Prompt }
-import ./saves
 import ./sheets { OpenSheet }
 import ./slip { Slip }
 import ./stage { Stage }
@@ -32,7 +31,7 @@ view Page() {
         <h1>"Dolls Inside " <em>"Odd"</em> " Dolls"</h1>
         <Score/>
       </header>
-      if saves.is_lost {
+      if workshop.is_save_lost {
         <p class="notice" role="alert">
           "Your saved progress couldn't be read, so your packing, marks and best scores are gone."
         </p>

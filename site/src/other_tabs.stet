@@ -3,7 +3,7 @@ part of workshop
 
 // A save that only adds marks, finds or a score leaves the nests, Undo and the bench alone. Any
 // other brings its own nests, and clears Undo and the bench, since they may rely on what has gone.
-pub fn follow_other_tab() {
+fn follow_other_tab() {
   theirs = progress(@batch.number)
   is_fresh_start = theirs.fresh_starts > @last_seen.fresh_starts
   if not only_adds(theirs) {
@@ -26,7 +26,7 @@ fn only_adds(theirs: Progress) -> Bool {
 
 // A tab that was frozen may have missed another's saves. Without this, a change would be made to
 // old nests, and saved over the other's finds and scores.
-pub fn catch_up() { saves.catch_up() }
+pub fn catch_up() { @keeper.catch_up() }
 
 // Catches up, and returns what's left of a move. One on the bench was chosen before the player
 // could see what that brought.

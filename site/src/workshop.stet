@@ -11,8 +11,10 @@ import ./saves
 
 part other_tabs
 
-pub var batch = Batch(saves.ledger.current)
-var play = Play { game: saves.ledger.resume(@batch) }
+live keeper = saves.keeper(on.outside_change: follow_other_tab(), on.lost_opening: open(value))
+
+pub var batch = Batch(@keeper.ledger.current)
+var play = Play { game: @keeper.ledger.resume(@batch) }
 
 // The batch's save as this tab last read or wrote it. It's only for telling what another changed.
 var last_seen = progress(@batch.number)
@@ -21,6 +23,9 @@ pub live packing = @play.game.packing
 pub live target = @play.game.target
 pub live is_at_target = @play.game.spare_nests() == 0
 pub live can_undo = @play.history.can_undo()
+pub live is_save_lost = @keeper.is_lost
+
+task catch_up_on_opening { catch_up() }
 
 pub fn current_game() -> Game { @play.game }
 
@@ -33,12 +38,12 @@ pub fn mark_count() -> Int { @play.game.marked_pairs().size }
 
 pub fn nests_allowed() -> Int { @play.game.notebook_target().nest_count() }
 
-pub fn progress(number: BatchNumber) -> Progress { saves.ledger.progress(number) }
+pub fn progress(number: BatchNumber) -> Progress { @keeper.ledger.progress(number) }
 
-pub fn sent_from(first: BatchNumber) -> List<BatchNumber> { saves.ledger.sent_from(first) }
+pub fn sent_from(first: BatchNumber) -> List<BatchNumber> { @keeper.ledger.sent_from(first) }
 
 pub fn open(number: BatchNumber) {
-  saves.save_opening(number)
+  @keeper.save_opening(number)
   if number == @batch.number { return }
   @batch = Batch(number)
   start_from_save()
@@ -53,7 +58,7 @@ pub fn make(wanted: Move) -> ignorable Outcome {
 
   // Whatever the player was holding may now be inside another doll.
   if outcome == :repacked { hand.let_go() }
-  saves.save_batch(number, it => it.batches[number] = copy updated)
+  @keeper.save_batch(number, it => it.batches[number] = copy updated)
   @last_seen = updated
   outcome
 }
@@ -63,7 +68,7 @@ pub fn start_afresh(agreed_count: Int) -> Bool {
   catch_up()
   if mark_count() != agreed_count { return false }
   wiped = copy @batch
-  saves.save_batch(wiped.number, it => it.start_afresh(wiped))
+  @keeper.save_batch(wiped.number, it => it.start_afresh(wiped))
   start_from_save()
   announce_fresh_start()
   true
@@ -72,7 +77,7 @@ pub fn start_afresh(agreed_count: Int) -> Bool {
 fn announce_fresh_start() { hand.say("Batch {@batch.number} has been started afresh.") }
 
 fn load_game() {
-  @play.game = saves.ledger.resume(@batch)
+  @play.game = @keeper.ledger.resume(@batch)
   @last_seen = progress(@batch.number)
 }
 
