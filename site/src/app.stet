@@ -11,14 +11,6 @@ import ./workshop
 // Starting afresh can't be undone, so it always asks first.
 claim before workshop.start_afresh(_) { dialog.confirm returned true }
 
-// On a phone, a batch is chosen from further down the page.
-task show_each_batch {
-  restart on workshop.batch.number
-
-  _ = await Window.next_frame()
-  Window.scroll_into_view("workshop")
-}
-
 view Page() {
   <div
     class="page light"

@@ -5,7 +5,7 @@ import ./fitting { Fitting }
 import ./hand
 import ./handling
 import ./pointer
-import ./sheets
+import ./room
 import ./vector { Vec }
 import ./workshop
 
@@ -20,7 +20,7 @@ pub view Bench(fitting: Fitting) {
   var held: (Int, Grip)? = none
   live scale = doll_radius / fitting.reach()
 
-  task come_into_sight { await sheets.show_workshop() }
+  task come_into_sight { room.scroll_to_workshop() }
 
   fn spot_of(event: PointerEvent) -> Vec {
     pointer.from_middle(event, Vec { x: frame, y: frame }) / @scale

@@ -6,6 +6,7 @@ import ./figures { Portrait }
 import ./notebook { Mark }
 import ./packing { Pair }
 import ./paper { Paper }
+import ./room
 import ./workshop
 
 fn name(doll: Int) -> Text { workshop.batch.name(doll) }
@@ -13,9 +14,14 @@ fn name(doll: Int) -> Text { workshop.batch.name(doll) }
 fn is_packed_now(pair: Pair) -> Bool { workshop.packing.fits.any(fit => fit.pair() == pair) }
 
 // It opens at the entry that was just `tried`, if there is one.
-pub view Chart(tried: Pair?, on.choose: Pair, on.fresh_start, on.close) {
+pub view Chart(tried: Pair?, on.choose: Pair, on.close) {
   live allowed = workshop.nests_allowed()
   live doll_count = workshop.batch.size()
+
+  fn show_fresh_start() {
+    on.close()
+    room.scroll_to_workshop()
+  }
 
   <Paper aria-labelledby="chart-title" opens_at_top={tried is none} on.close={on.close()}>
     <header>
@@ -36,7 +42,7 @@ pub view Chart(tried: Pair?, on.choose: Pair, on.fresh_start, on.close) {
           <span class="mark fits packed"><Sign mark={:fits} is_packed={true}/></span>"Packed now"
         </li>
       </ul>
-      <StartAfresh on.done={on.fresh_start()}/>
+      <StartAfresh on.done={show_fresh_start()}/>
     </div>
     <table aria-label="Who fits in whom">
       <thead>

@@ -2,7 +2,8 @@ import random
 import test_tabs { BrowserTab, css, open_tab, wait }
 import ./ledger { Ledger, Progress }
 import ./player {
-  batch_shown, listed_nests, open_batch, open_on_batch, pack, pack_the_fewest, score, try_in,
+  batch_shown, is_in_sight, listed_nests, open_batch, open_on_batch, pack, pack_the_fewest, score,
+  try_in,
 }
 import ./stored { store_ledger }
 
@@ -178,4 +179,17 @@ test "with nothing typed, Open goes to the next batch that has no card, if there
   tab = open_on_batch(from)
   for button in ["Batches", "Open"] { tab.click(button) }
   expect batch_shown(tab) == to and tab.count(css("dialog")) == 0
+}
+
+test "on a phone that was scrolled down to the slip, a batch opens in sight, however it's chosen" {
+  set_time_limit(120s)
+  window = (390, 500)
+  tab = open_tab("/")
+  tab.resize(window.0, window.1)
+  tab.scroll_by(css("aside"), 0.0, 300.0)
+  wait(1s)
+  expect not is_in_sight(tab, css("h1"), window)
+  choose(tab, each(Way.all), 2)
+  wait(1s)
+  expect batch_shown(tab) == 2 and is_in_sight(tab, css("main"), window)
 }

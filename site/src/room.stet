@@ -1,4 +1,4 @@
-// Arranges the shelves to suit the window.
+// Arranges the shelves to suit the window, and brings them into sight.
 import ./shelves { Shelves }
 import ./vector { Vec }
 import ./workshop
@@ -30,3 +30,17 @@ fn space_in(window: (Int, Int)) -> Vec {
 live space = space_in(@window_size)
 pub live layout = Shelves(workshop.batch.dolls.value, @space.x / @space.y)
 pub live pixel = @layout.size.x / @space.x
+
+// On a phone, the page may have been scrolled down to the slip's buttons.
+pub action scroll_to_workshop() {
+  restart if running
+
+  await next_draw()
+  Window.scroll_into_view("workshop")
+}
+
+task show_each_batch {
+  restart on workshop.batch.number
+
+  scroll_to_workshop()
+}

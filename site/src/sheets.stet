@@ -30,26 +30,6 @@ fn try_entry(pair: Pair) {
   handling.try_entry(pair)
 }
 
-pub action show_hint() {
-  restart if running
-
-  handling.ask_for_hint()
-  await show_workshop()
-}
-
-action show_fresh_start() {
-  restart if running
-
-  @current = none
-  await show_workshop()
-}
-
-// On a phone, the page may have been scrolled down to the slip's buttons.
-pub fn show_workshop() {
-  await next_draw()
-  Window.scroll_into_view("workshop")
-}
-
 // A pair that came from the notebook goes back to it.
 pub fn put_back() {
   if hand.is_from_notebook { show(:notebook(hand.on_bench?.fit.pair())) } else { hand.let_go() }
@@ -63,7 +43,6 @@ pub view OpenSheet() {
       :notebook(tried) => <Chart
         tried={tried}
         on.choose={try_entry(value)}
-        on.fresh_start={show_fresh_start()}
         on.close={@current = none}
       />
       :receipt(sent) => {

@@ -1,5 +1,7 @@
 // The packing slip, which lists the nests.
 import icons { Icon }
+import ./handling
+import ./room
 import ./sheets
 import ./sound
 import ./workshop
@@ -27,6 +29,11 @@ pub view Slip() {
   </aside>
 }
 
+fn show_hint() {
+  handling.ask_for_hint()
+  room.scroll_to_workshop()
+}
+
 view Tools() {
   <div class="tools">
     <button disabled={not workshop.can_undo} on.click={workshop.make(:undo)}>
@@ -35,7 +42,7 @@ view Tools() {
     <button disabled={workshop.packing.fits.is_empty()} on.click={workshop.make(:repack([]))}>
       <Icon name={icons.package_open}/>"Unpack all"
     </button>
-    <button disabled={workshop.is_at_target} on.click={sheets.show_hint()}>
+    <button disabled={workshop.is_at_target} on.click={show_hint()}>
       <Icon name={icons.lightbulb}/>"Hint"
     </button>
     <button on.click={sheets.show(:solution)}><Icon name={icons.eye}/>"Show fewest"</button>
