@@ -39,7 +39,7 @@
 .glint { fill: #fff }
 
 .portrait { display: block; flex: none; width: var(--portrait); height: var(--portrait) }
-.portrait .eye { animation: none }
+.still .eye { animation: none }
 
 @media (prefers-reduced-motion: no-preference) {
   .eye { animation: blink var(--blink) step-end infinite }

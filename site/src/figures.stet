@@ -77,11 +77,12 @@ pub view PaintedDoll(batch: Batch, doll: Int, mood: Mood = :calm, gaze: Vec = Ve
 }
 
 // A small picture of a doll on her own, which is `--portrait` wide and high.
-pub view Portrait(batch: Batch, doll: Int) {
+pub view Portrait(batch: Batch, doll: Int, blinks: Bool = false) {
   live bounds = batch.doll(doll).bounds()
 
   <svg
     class="portrait"
+    class.still={not blinks}
     viewBox="{@bounds.low.x} {@bounds.low.y} {@bounds.size().x} {@bounds.size().y}"
     aria-hidden="true"
   >

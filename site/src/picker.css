@@ -3,7 +3,7 @@
 .order { display: flex; flex-direction: column; align-items: center; justify-content: start; gap: 2px; padding: 12px 6px; border: 1px solid var(--rule); border-radius: 10px; background: #fffaee; text-align: center }
 .order:hover { background: #fff }
 .order[aria-current="true"] { border-color: var(--primary); box-shadow: 0 0 0 1px var(--primary) }
-.order svg { width: 88px; height: 88px; margin-bottom: 6px }
+.order :global(.portrait) { --portrait: 88px; margin-bottom: 6px }
 small { color: #7a6547 }
 .star { color: #b87a00 }
 
@@ -20,6 +20,6 @@ input { width: 8rem }
 /* The pictures go beside the words, which leaves room to see that there are other batches below. */
 @media (width <= 600px) {
   .orders { grid-template-columns: 1fr 1fr }
-  .order:has(svg) { display: grid; grid-template-columns: 36px 1fr; align-content: center; gap: 0 6px; padding: 6px; line-height: 1.25; text-align: start }
-  .order svg { grid-row: span 2; width: 36px; height: 48px; margin: 0 }
+  .orders:not(.others) .order { display: grid; grid-template-columns: 36px 1fr; align-content: center; gap: 0 6px; padding: 6px; line-height: 1.25; text-align: start }
+  .order :global(.portrait) { grid-row: span 2; width: 36px; height: 48px; margin: 0 }
 }

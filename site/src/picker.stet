@@ -1,7 +1,7 @@
 // The dialog that chooses a batch.
 import ./batch { Batch, BatchNumber, last_batch }
 import ./catalog { catalog }
-import ./figures { PaintedDoll }
+import ./figures { Portrait }
 import ./ledger { Progress }
 import ./paper { Paper }
 import ./workshop
@@ -44,13 +44,7 @@ view OrderCard(number: BatchNumber, on.choose) {
   live progress = workshop.progress(number)
 
   <button class="plain order" aria-current={number == workshop.batch.number} on.click={on.choose()}>
-    bounds = @batch.doll(0).bounds()
-    <svg
-      viewBox="{bounds.low.x} {bounds.low.y} {bounds.size().x} {bounds.size().y}"
-      aria-hidden="true"
-    >
-      <PaintedDoll batch={@batch} doll={0}/>
-    </svg>
+    <Portrait batch={@batch} doll={0} blinks={true}/>
     <b>"{number}. {@batch.title}"</b>
     <small>
       "{@batch.size()} dolls"

@@ -12,6 +12,7 @@ with test_tabs
 test "a batch is opened by its card" {
   tab = open_tab("/")
   tab.click("Batches")
+  expect tab.attribute(css(".order:nth-child(4) .portrait .doll"), "data-name") == "Vera"
   tab.click(css(".order:nth-child(4)"))
   expect tab.texts(css("aside h2")) == ["Head over heels"] and score(tab) == ["6", "3"]
 }
