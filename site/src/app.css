@@ -29,11 +29,15 @@ dd { margin: 0; font: 700 2rem/1 var(--font-heading); font-variant-numeric: lini
 .shelves { position: absolute; inset: 0; transition: opacity 0.25s }
 .shelves[inert] { opacity: 0.16 }
 
+/* layouts.stet lists the layouts that these are for, and what has to change with them. */
+
+/* phone, low_phone and sideways_phone have the slip below the shelves. */
 @media (width <= 860px) {
   .page { display: block; height: auto }
   main { height: max(100svh - 118px, 430px) }
 }
 
+/* Every layout but desk has a small header. */
 @media (width <= 860px) or (height <= 520px) {
   header { padding: 10px 12px 2px }
   h1 { font-size: 1.35rem }
@@ -43,11 +47,12 @@ dd { margin: 0; font: 700 2rem/1 var(--font-heading); font-variant-numeric: lini
   .notice { padding: 4px 10px; font-size: 0.85rem; line-height: 1.25 }
 }
 
+/* low_phone and sideways_phone give the shelves the whole window. */
 @media (width <= 860px) and (height <= 520px) {
   main { height: 100svh }
 }
 
-/* A low, wide window has the bench's words and buttons beside the ring. */
+/* low_desk and sideways_phone have the bench's words and buttons beside the ring. */
 @media (width >= 568px) and (height <= 520px) {
   main.at-bench { display: grid; grid-template: auto auto minmax(0, 1fr) / minmax(0, 1fr) max(310px, 45%) }
   .at-bench header, .at-bench .notice { grid-column: 1 / -1 }

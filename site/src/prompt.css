@@ -12,19 +12,25 @@ button { min-width: 44px; min-height: 44px; border: 1px solid #fff5; background:
 button:hover { background: #fff3 }
 .go:enabled { border-color: transparent; background: var(--clear); color: var(--deep) }
 
+/* layouts.stet lists the layouts that these are for, and what has to change with them. */
+
+/* phone, low_phone and sideways_phone have smaller words. */
 @media (width <= 860px) {
   p { font-size: 1.05rem }
 }
 
+/* Every layout but desk has narrow buttons. */
 @media (width <= 860px) or (height <= 520px) {
   div { gap: 6px }
   button:not(.icon) { padding-inline: 6px; white-space: normal }
 }
 
+/* low_desk, low_phone and sideways_phone have the smallest words. */
 @media (height <= 520px) {
   p { font-size: 1rem }
 }
 
+/* low_desk and sideways_phone have the words beside their button, or on the bench beside the ring. */
 @media (width >= 568px) and (height <= 520px) {
   footer:not(.at-bench) { flex-direction: row; min-height: 54px }
   footer > button { flex: none }

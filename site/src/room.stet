@@ -1,6 +1,6 @@
 // Arranges the shelves to suit the window, and brings them into sight.
+import ./layouts { shelf_space }
 import ./shelves { Shelves }
-import ./vector { Vec }
 import ./workshop
 
 var window_size = Window.size()
@@ -12,22 +12,7 @@ task follow_window {
   }
 }
 
-// Roughly the pixels that app.css leaves for the shelves. It only chooses how they're arranged.
-fn space_in(window: (Int, Int)) -> Vec {
-  (width, height) = window
-  beside = if width > 860 { 330 } else { 0 }
-  around = if height <= 520 and width >= 568 {
-    120
-  } else if height <= 520 or width > 860 {
-    170
-  } else {
-    280
-  }
-
-  Vec { x: F64(max(width - beside, 200)), y: F64(max(height - around, 200)) }
-}
-
-live space = space_in(@window_size)
+live space = shelf_space(@window_size)
 pub live layout = Shelves(workshop.batch.dolls.value, @space.x / @space.y)
 pub live pixel = @layout.size.x / @space.x
 

@@ -30,7 +30,9 @@ small { color: #7a6547 }
 
 footer { display: flex; justify-content: space-between; font-size: 0.87rem }
 
-/* On a phone the slip is below the shelves, and its first row of tools shows without scrolling. */
+/* layouts.stet lists the layouts that this is for, and what has to change with them. */
+
+/* phone, low_phone and sideways_phone have the slip below the shelves, with its tools first. */
 @media (width <= 860px) {
   aside { padding: 8px 12px 20px }
   .tools { order: -1; grid-template-columns: repeat(5, auto); gap: 8px 6px }
