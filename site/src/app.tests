@@ -1,5 +1,5 @@
 import test_tabs { css, open_tab, wait }
-import ./player { open_on_batch, score }
+import ./player { is_in_sight, open_on_batch, score }
 
 with test_tabs
 
@@ -49,4 +49,16 @@ test "two tabs share the choice of sound" {
   expect first.is_visible("Turn sound on")
   second.click("Turn sound on")
   expect first.is_visible("Turn sound off")
+}
+
+test "on a phone that was scrolled down to the slip, a reload shows the shelves" {
+  set_time_limit(120s)
+  window = (390, 500)
+  tab = open_on_batch(2, window: window)
+  tab.scroll_by(css("aside"), 0.0, 300.0)
+  wait(1s)
+  expect not is_in_sight(tab, css("h1"), window)
+  tab.reload()
+  wait(1s)
+  expect is_in_sight(tab, css("main"), window)
 }

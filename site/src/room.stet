@@ -20,7 +20,8 @@ pub live pixel = @layout.size.x / @space.x
 pub action scroll_to_workshop() {
   restart if running
 
-  await next_draw()
+  // After a reload, the browser puts back its old place later than the page is first drawn.
+  _ = await Window.next_frame()
   Window.scroll_into_view("workshop")
 }
 
