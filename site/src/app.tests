@@ -1,5 +1,5 @@
 import test_tabs { css, open_tab, wait }
-import ./player { is_in_sight, open_on_batch, score }
+import ./player { advice, batch_shown, is_in_sight, open_on_batch, score, try_in }
 
 with test_tabs
 
@@ -10,6 +10,24 @@ test "a batch begins with each doll on her own" {
   expect tab.texts(css(".nests small"))
     == ["an empty dumpling", "an empty pear", "an empty teardrop"]
   expect tab.count(css("#shelves .doll")) == 3
+}
+
+test "the first batch can be packed just as README.md shows" {
+  tab = open_tab("/")
+  expect batch_shown(tab) == 1 and score(tab) == ["3", "1"]
+  try_in(tab, "Bruna", "Agata")
+  for _ in 0..5 {
+    expect tab.is_disabled("Close her up")
+    tab.click("Turn right")
+  }
+
+  expect advice(tab) == "Bruna clears Agata's wall all the way round!"
+  tab.click("Close her up")
+  try_in(tab, "Cleo", "Agata")
+  for button in ["Close her up", "Send them off"] { tab.click(button) }
+  expect tab.texts(css("dialog h2")) == ["3 dolls sent in 1 nest"]
+  tab.click("Next batch")
+  expect batch_shown(tab) == 2
 }
 
 test "the help lists the keys, and the choice of sound is remembered" {
